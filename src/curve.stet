@@ -1,0 +1,76 @@
+// A path through every cell of a grid, whatever its proportions.
+
+import ./block { Block, Heading, can_cross, is_long, max_side }
+import ./geometry { Cell, Rect }
+
+// The path starts at the top left cell, and ends in another corner or on a long side. Its steps are
+// numbered from 0. Most grids are one block, and the rest have a second one as a tail.
+pub type Curve { pub readonly width: Int, pub readonly height: Int, body: Block, tail: Block? }
+
+pub data BadGrid { width: Int, height: Int }
+
+BadGrid is Shown {
+  fn text(self) -> Text {
+    "a grid can't be {@width} by {@height}, since each side has to be from 1 to {max_side} cells"
+  }
+}
+
+pub fn Curve.new(width: Int, height: Int) -> Curve fails BadGrid {
+  if not (1 <= width <= max_side and 1 <= height <= max_side) { fail BadGrid { width, height } }
+
+  grid = Rect { x: 0, y: 0, width, height }
+  (long, short) = (max(width, height), min(width, height))
+  lengthwise: Heading = if width >= height { :east } else { :south }
+  crosswise = lengthwise.turned_out
+  if can_cross(long, short) {
+    return Curve {
+      width,
+      height,
+      body: Block { rect: grid, heading: lengthwise, first_step: 0 },
+      tail: none,
+    }
+  }
+
+  // The long side is odd and the short one is even, so the path can only cross the short way.
+  if not is_long(long, short) {
+    return Curve {
+      width,
+      height,
+      body: Block { rect: grid, heading: crosswise, first_step: 0 },
+      tail: none,
+    }
+  }
+
+  // Doing that in a long grid would stretch the regions. So only a tail that's nearly square is
+  // crossed that way, and its odd side leaves an even length for the body.
+  tail_side = short - 1
+  (body_rect, tail_rect) = if width >= height {
+    (
+      Rect { ..grid, width: long - tail_side },
+      Rect { ..grid, x: long - tail_side, width: tail_side },
+    )
+  } else {
+    (
+      Rect { ..grid, height: long - tail_side },
+      Rect { ..grid, y: long - tail_side, height: tail_side },
+    )
+  }
+
+  body = Block { rect: body_rect, heading: lengthwise, first_step: 0 }
+  tail = Block { rect: tail_rect, heading: crosswise, first_step: body.end_step() }
+  Curve { width, height, body, tail }
+}
+
+pub fn Curve.cell_count(self) -> Int { @width * @height }
+
+// Returns the cell that the path visits at a step, or none if it has no such step.
+pub fn Curve.cell_at(self, step: Int) -> Cell? {
+  if @body.has_step(step) { return @body.cell_at(step) }
+  if @tail is some(tail) and tail.has_step(step) { tail.cell_at(step) } else { none }
+}
+
+// Returns the step at which the path visits a cell, or none if the cell is outside the grid.
+pub fn Curve.step_at(self, cell: Cell) -> Int? {
+  if @body.rect.has(cell) { return @body.step_at(cell) }
+  if @tail is some(tail) and tail.rect.has(cell) { tail.step_at(cell) } else { none }
+}

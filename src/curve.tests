@@ -1,0 +1,69 @@
+fn path(width: Int, height: Int) -> List<Cell> {
+  curve = Curve.new(width, height)
+  List.filled_by(width * height, step => curve.cell_at(step) else panic("a step has no cell"))
+}
+
+fn distance(a: Cell, b: Cell) -> Int { (a.x - b.x).abs() + (a.y - b.y).abs() }
+
+// The textbook Hilbert curve, which works from the step's bits.
+fn hilbert_cell(side: Int, step: Int) -> Cell {
+  var x = 0, y = 0, rest = step, size = 1
+  while size < side {
+    right = rest / 2 % 2
+    down = (rest % 2) ^ right
+    if down == 0 {
+      (x, y) = if right == 1 { (size - 1 - y, size - 1 - x) } else { (y, x) }
+    }
+
+    x += size * right
+    y += size * down
+    rest /= 4
+    size *= 2
+  }
+
+  Cell { x, y }
+}
+
+test "a square whose side is a power of two gets Hilbert's own curve" {
+  side = each(1, 2, 4, 8, 16, 32)
+  expect path(side, side) == List.filled_by(side * side, step => hilbert_cell(side, step))
+}
+
+test "the path visits each cell once, by steps across a side" {
+  for width in 1..=24 {
+    for height in 1..=24 {
+      curve = Curve.new(width, height)
+      cells = path(width, height)
+      expect Set.of(cells).size == width * height
+      for step, cell in cells {
+        expect 0 <= cell.x < width and 0 <= cell.y < height
+        expect curve.step_at(cell) == step
+        expect step == 0 or distance(cells[step - 1], cell) == 1
+      }
+    }
+  }
+}
+
+type Side = Int where 1 <= it <= max_side
+
+test "that holds in grids of any size" (width: Side, height: Side, pick: u64) {
+  curve = Curve.new(width, height)
+  step = Int(pick % u64(width * height))
+  cell = curve.cell_at(step) else panic("a step has no cell")
+  expect 0 <= cell.x < width and 0 <= cell.y < height
+  expect curve.step_at(cell) == step
+  if curve.cell_at(step + 1) is some(next) { expect distance(cell, next) == 1 }
+}
+
+test "there's nothing beyond the path or the grid" {
+  curve = Curve.new(7, 2)
+  expect curve.cell_at(each(-1, 14, Int.min_value(), Int.max_value())) is none
+  expect curve.step_at(Cell { x: each(-1, 7, Int.min_value(), Int.max_value()), y: 0 }) is none
+  expect curve.step_at(Cell { x: 6, y: each(-1, 2) }) is none
+}
+
+test "a side that's empty or too long is refused" {
+  side = each(0, -1, 1 << 31, Int.min_value(), Int.max_value())
+  expect Curve.new(side, 5) fails BadGrid { width: side, height: 5 }
+  expect Curve.new(5, side) fails BadGrid { width: 5, height: side }
+}

@@ -1,0 +1,13 @@
+// The plain values that the package takes and returns. The grid's top left cell is (0, 0), x grows
+// to the right, and y grows downward.
+
+pub data Cell { x: Int, y: Int }
+
+// A rectangle of whole cells, whose top left cell is (x, y).
+pub data Rect { x: Int, y: Int, width: Int, height: Int }
+
+pub fn Rect.area(self) -> Int { @width * @height }
+
+pub fn Rect.has(self, cell: Cell) -> Bool {
+  @x <= cell.x < @x + @width and @y <= cell.y < @y + @height
+}
