@@ -5,7 +5,9 @@
 // The splits are those of Jakub Červený's generalized Hilbert curve. That curve takes a diagonal
 // step in some rectangles, which `can_cross` rules out here.
 
-import ./geometry { Cell, Rect }
+part proofs/block
+
+import ./geometry { Cell, Rect, share_side }
 
 // The largest side for which a grid's cells can still be counted in an Int, with room to double.
 pub const max_side = (1 << 31) - 1
@@ -90,11 +92,17 @@ fn Block.slice(self, along: Int, across: Int, length: Int, breadth: Int) -> Rect
 
 fn Block.split(self) -> Split {
   require @breadth() > 1
+  claim never panics
+  claim @is_tiled_by(result) and @is_crossed_through(result)
 
   if is_long(@length(), @breadth()) { @split_in_two() } else { @split_in_three() }
 }
 
 fn Block.split_in_two(self) -> Split {
+  require @breadth() > 1 and is_long(@length(), @breadth())
+  claim never panics
+  claim @is_tiled_by(result) and @is_crossed_through(result)
+
   half = even_half(@length())
   first = Block { ..self, rect: @slice(0, 0, half, @breadth()) }
   last = Block {
@@ -108,6 +116,10 @@ fn Block.split_in_two(self) -> Split {
 
 // Hilbert's U: away from the side where the path enters, along the far side, and back again.
 fn Block.split_in_three(self) -> Split {
+  require @breadth() > 1 and not is_long(@length(), @breadth())
+  claim never panics
+  claim @is_tiled_by(result) and @is_crossed_through(result)
+
   half = @length() / 2
   depth = even_half(@breadth())
   first = Block { ..self, rect: @slice(0, 0, half, depth), heading: @heading.turned_out }
@@ -147,18 +159,49 @@ fn Block.step_on_line(self, cell: Cell) -> Int {
   @first_step + (cell.x - entry.x).abs() + (cell.y - entry.y).abs()
 }
 
+// The cell that the path visits at a step. The lemmas about the path are stated with this.
+pub spec fn Block.visits(self, step: Int) -> Cell {
+  require @has_step(step)
+  decreases @rect.width + @rect.height
+  claim @rect.has(result)
+
+  if @breadth() == 1 { @cell_on_line(step) } else { @split().part_with_step(step).visits(step) }
+}
+
 pub fn Block.cell_at(self, step: Int) -> Cell {
   require @has_step(step)
+  claim result == @visits(step)
 
   var block = self
-  while block.breadth() > 1 { block = block.split().part_with_step(step) }
+  while block.breadth() > 1 {
+    invariant block.has_step(step) and block.visits(step) == @visits(step)
+    decreases block.rect.width + block.rect.height
+
+    block = block.split().part_with_step(step)
+  }
+
   block.cell_on_line(step)
 }
 
 pub fn Block.step_at(self, cell: Cell) -> Int {
   require @rect.has(cell)
+  claim result == @step_of(cell)
 
   var block = self
-  while block.breadth() > 1 { block = block.split().part_with_cell(cell) }
+  while block.breadth() > 1 {
+    invariant block.rect.has(cell) and block.step_of(cell) == @step_of(cell)
+    decreases block.rect.width + block.rect.height
+
+    block = block.split().part_with_cell(cell)
+  }
+
   block.step_on_line(cell)
+}
+
+pub spec fn Block.step_of(self, cell: Cell) -> Int {
+  require @rect.has(cell)
+  decreases @rect.width + @rect.height
+  claim @has_step(result)
+
+  if @breadth() == 1 { @step_on_line(cell) } else { @split().part_with_cell(cell).step_of(cell) }
 }

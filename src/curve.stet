@@ -1,11 +1,15 @@
 // A path through every cell of a grid, whatever its proportions.
 
-import ./block { Block, Heading, can_cross, is_long, max_side }
-import ./geometry { Cell, Rect }
+part proofs/curve
 
-// The path starts at the top left cell, and ends in another corner or on a long side. Its steps are
+import ./block { Block, Heading, can_cross, is_long, max_side }
+import ./geometry { Cell, Rect, share_side }
+
+// The path starts at the top left cell, and ends on the bottom or right border. Its steps are
 // numbered from 0. Most grids are one block, and the rest have a second one as a tail.
 pub type Curve { pub readonly width: Int, pub readonly height: Int, body: Block, tail: Block? }
+  claim 1 <= @width <= max_side and 1 <= @height <= max_side
+  claim fill_grid(@body, @tail, @width, @height)
 
 pub data BadGrid { width: Int, height: Int }
 
@@ -16,6 +20,10 @@ BadGrid is Shown {
 }
 
 pub fn Curve.new(width: Int, height: Int) -> Curve fails BadGrid {
+  claim never panics
+  claim succeeds == (1 <= width < 1 << 31 and 1 <= height < 1 << 31)
+  claim if succeeds { result.width == width and result.height == height }
+
   if not (1 <= width <= max_side and 1 <= height <= max_side) { fail BadGrid { width, height } }
 
   grid = Rect { x: 0, y: 0, width, height }
@@ -65,12 +73,22 @@ pub fn Curve.cell_count(self) -> Int { @width * @height }
 
 // Returns the cell that the path visits at a step, or none if it has no such step.
 pub fn Curve.cell_at(self, step: Int) -> Cell? {
+  claim never panics
+  claim terminates
+  claim (result is not none) == (0 <= step < @width * @height)
+  claim if result is some(cell) { 0 <= cell.x < @width and 0 <= cell.y < @height }
+
   if @body.has_step(step) { return @body.cell_at(step) }
   if @tail is some(tail) and tail.has_step(step) { tail.cell_at(step) } else { none }
 }
 
 // Returns the step at which the path visits a cell, or none if the cell is outside the grid.
 pub fn Curve.step_at(self, cell: Cell) -> Int? {
+  claim never panics
+  claim terminates
+  claim (result is not none) == (0 <= cell.x < @width and 0 <= cell.y < @height)
+  claim if result is some(step) { 0 <= step < @width * @height }
+
   if @body.rect.has(cell) { return @body.step_at(cell) }
   if @tail is some(tail) and tail.rect.has(cell) { tail.step_at(cell) } else { none }
 }

@@ -11,3 +11,8 @@ pub fn Rect.area(self) -> Int { @width * @height }
 pub fn Rect.has(self, cell: Cell) -> Bool {
   @x <= cell.x < @x + @width and @y <= cell.y < @y + @height
 }
+
+pub spec fn share_side(a: Cell, b: Cell) -> Bool {
+  (a.x == b.x and (a.y == b.y + 1 or b.y == a.y + 1))
+    or (a.y == b.y and (a.x == b.x + 1 or b.x == a.x + 1))
+}

@@ -1,0 +1,60 @@
+// What's proved about a whole grid's path, in terms of the methods that callers use.
+
+part of curve
+
+// The body starts at the top left, and the tail is the rest of the grid, to its right or below it.
+spec fn fill_grid(body: Block, tail: Block?, width: Int, height: Int) -> Bool {
+  grid = Rect { x: 0, y: 0, width, height }
+  body.first_step == 0 and body.heading is :east | :south and match tail {
+    none => body.rect == grid
+    some(rest) => body.leads_to(rest)
+      and rest.heading is :east | :south
+      and rest.end_step() == width * height
+      and rest.rect.x + rest.rect.width == width
+      and rest.rect.y + rest.rect.height == height
+      and ((rest.rect.y == 0 and body.rect == Rect { ..grid, width: rest.rect.x })
+        or (rest.rect.x == 0 and body.rect == Rect { ..grid, height: rest.rect.y }))
+  }
+}
+
+// No cell is visited twice.
+pub proof fn each_step_has_its_own_cell(curve: Curve, step: Int) {
+  claim if curve.cell_at(step) is some(cell) { curve.step_at(cell) == step }
+
+  if curve.body.has_step(step) { block.step_leads_back(curve.body, step) }
+  if curve.tail is some(tail) and tail.has_step(step) { block.step_leads_back(tail, step) }
+}
+
+// No cell is left out.
+pub proof fn each_cell_is_visited(curve: Curve, cell: Cell) {
+  claim if curve.step_at(cell) is some(step) { curve.cell_at(step) == cell }
+
+  if curve.body.rect.has(cell) { block.cell_leads_back(curve.body, cell) }
+  if curve.tail is some(tail) and tail.rect.has(cell) { block.cell_leads_back(tail, cell) }
+}
+
+// The path never jumps, even diagonally.
+pub proof fn each_step_crosses_a_side(curve: Curve, step: Int) {
+  require 0 <= step < curve.width * curve.height - 1
+  claim curve.cell_at(step) is some(here)
+    and curve.cell_at(step + 1) is some(next)
+    and share_side(here, next)
+
+  block.ends_are_corners(curve.body)
+  if step + 1 < curve.body.end_step() { block.steps_share_a_side(curve.body, step) }
+  if curve.tail is some(tail) {
+    block.ends_are_corners(tail)
+    if tail.has_step(step) { block.steps_share_a_side(tail, step) }
+  }
+}
+
+// Both ends of the path are on the grid's border. So the cells before and after any stretch of it
+// lead out of the grid, and the stretch can't surround them. That's why an outline is one loop.
+pub proof fn both_ends_are_on_the_border(curve: Curve) {
+  claim curve.cell_at(0) == Cell { x: 0, y: 0 }
+  claim curve.cell_at(curve.width * curve.height - 1) is some(end)
+    and (end.x == curve.width - 1 or end.y == curve.height - 1)
+
+  block.ends_are_corners(curve.body)
+  if curve.tail is some(tail) { block.ends_are_corners(tail) }
+}
