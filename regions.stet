@@ -8,5 +8,6 @@ import ./src/geometry
 
 pub type Cell = geometry.Cell
 pub type Rect = geometry.Rect
+pub type Span = geometry.Span
 pub type Curve = curve.Curve
 pub type BadGrid = curve.BadGrid

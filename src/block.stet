@@ -7,7 +7,7 @@
 
 part proofs/block
 
-import ./geometry { Cell, Rect, share_side }
+import ./geometry { Cell, Rect, Span, share_side, times_covered }
 
 // The largest side for which a grid's cells can still be counted in an Int, with room to double.
 pub const max_side = (1 << 31) - 1
@@ -204,4 +204,31 @@ pub spec fn Block.step_of(self, cell: Cell) -> Int {
   claim @has_step(result)
 
   if @breadth() == 1 { @step_on_line(cell) } else { @split().part_with_cell(cell).step_of(cell) }
+}
+
+// Adds rectangles that hold exactly the block's cells for some steps. Only the parts at the two
+// ends of the stretch are split further, so there are at most four rectangles for each level of
+// splits.
+pub fn Block.add_rects(self, steps: Span, edit rects: List<Rect>) {
+  decreases @rect.width + @rect.height
+  claim terminates
+  claim every cell: Cell {
+    times_covered(rects, cell)
+      == times_covered(old rects, cell) + Int(@rect.has(cell) and steps.has(@step_of(cell)))
+  }
+
+  start = max(steps.start, @first_step)
+  end = min(steps.end, @end_step())
+  if start >= end { return }
+
+  if start == @first_step and end == @end_step() {
+    rects.push(@rect)
+  } else if @breadth() == 1 {
+    rects.push(@slice(start - @first_step, 0, end - start, 1))
+  } else {
+    split = @split()
+    split.first.add_rects(steps, edit rects)
+    if split.middle is some(middle) { middle.add_rects(steps, edit rects) }
+    split.last.add_rects(steps, edit rects)
+  }
 }

@@ -3,7 +3,7 @@
 part proofs/curve
 
 import ./block { Block, Heading, can_cross, is_long, max_side }
-import ./geometry { Cell, Rect, share_side }
+import ./geometry { Cell, Rect, Span, share_side, times_covered }
 
 // The path starts at the top left cell, and ends on the bottom or right border. Its steps are
 // numbered from 0. Most grids are one block, and the rest have a second one as a tail.
@@ -91,4 +91,17 @@ pub fn Curve.step_at(self, cell: Cell) -> Int? {
 
   if @body.rect.has(cell) { return @body.step_at(cell) }
   if @tail is some(tail) and tail.rect.has(cell) { tail.step_at(cell) } else { none }
+}
+
+// Returns a few rectangles that hold exactly the cells of some steps, and don't overlap. Steps that
+// the path doesn't have add nothing.
+pub fn Curve.rects_of(self, steps: Span) -> List<Rect> {
+  claim every cell: Cell {
+    times_covered(result, cell) == Int(@step_at(cell) is some(step) and steps.has(step))
+  }
+
+  var rects = List<Rect>()
+  @body.add_rects(steps, edit rects)
+  if @tail is some(tail) { tail.add_rects(steps, edit rects) }
+  rects
 }

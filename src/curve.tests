@@ -1,3 +1,5 @@
+import random
+
 fn path(width: Int, height: Int) -> List<Cell> {
   curve = Curve.new(width, height)
   List.filled_by(width * height, step => curve.cell_at(step) else panic("a step has no cell"))
@@ -66,4 +68,59 @@ test "a side that's empty or too long is refused" {
   side = each(0, -1, 1 << 31, Int.min_value(), Int.max_value())
   expect Curve.new(side, 5) fails BadGrid { width: side, height: 5 }
   expect Curve.new(5, side) fails BadGrid { width: 5, height: side }
+}
+
+test "a stretch's rectangles hold each of its cells once, and no others" {
+  (width, height) = (each(1..=7), each(1..=7))
+  curve = Curve.new(width, height)
+  cells = path(width, height)
+  for start in -1..=cells.size {
+    for end in start..=cells.size + 1 {
+      rects = curve.rects_of(Span { start, end })
+      expect rects.sum(rect => rect.area()) == max(0, min(end, cells.size) - max(start, 0))
+      for step, cell in cells {
+        expect rects.count(rect => rect.has(cell)) == Int(start <= step < end)
+      }
+    }
+  }
+}
+
+// The longer side of the box around some steps' cells.
+fn extent(curve: Curve, steps: Span) -> Int {
+  var left = curve.width, top = curve.height, right = 0, bottom = 0
+  for rect in curve.rects_of(steps) {
+    (left, right) = (min(left, rect.x), max(right, rect.x + rect.width))
+    (top, bottom) = (min(top, rect.y), max(bottom, rect.y + rect.height))
+  }
+
+  max(right - left, bottom - top)
+}
+
+// The least that the extent of some cells could be: a square's, or more if the grid is narrower.
+fn least_extent(curve: Curve, cells: Int) -> Int {
+  max((cells - 1).isqrt() + 1, cells.ceil_div(min(curve.width, curve.height)))
+}
+
+type SmallSide = Int where 1 <= it <= 3000
+
+test "a stretch is at most three times as long as its cells have to be" (
+  width: SmallSide,
+  height: SmallSide,
+  seed: u64,
+) {
+  curve = Curve.new(width, height)
+  var rng = random.new(seed)
+  for _ in 0..20 {
+    start = rng.below(width * height)
+    cells = 1 + rng.below(min(width * height - start, 1 << rng.below(24)))
+    expect extent(curve, Span { start, end: start + cells }) <= 3 * least_extent(curve, cells)
+  }
+}
+
+test "the end of a long grid is compact too, where its tail turns" {
+  curve = Curve.new(each(151, 153, 1001), 100)
+  end = curve.cell_count()
+  for cells in 1..end by 97 {
+    expect extent(curve, Span { start: end - cells, end }) <= 3 * least_extent(curve, cells)
+  }
 }

@@ -16,3 +16,17 @@ pub spec fn share_side(a: Cell, b: Cell) -> Bool {
   (a.x == b.x and (a.y == b.y + 1 or b.y == a.y + 1))
     or (a.y == b.y and (a.x == b.x + 1 or b.x == a.x + 1))
 }
+
+// The numbers from `start` up to, but not including, `end`. They're positions in the sequence or
+// steps of the path.
+pub data Span { start: Int, end: Int }
+
+pub fn Span.size(self) -> Int { @end - @start }
+
+pub fn Span.has(self, number: Int) -> Bool { @start <= number < @end }
+
+pub spec fn times_covered(rects: [Rect], cell: Cell) -> Int {
+  rects.count(
+    rect => rect.x <= cell.x < rect.x + rect.width and rect.y <= cell.y < rect.y + rect.height
+  )
+}
