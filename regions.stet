@@ -7,6 +7,7 @@ import ./src/curve
 import ./src/geometry
 
 pub type Cell = geometry.Cell
+pub type Point = geometry.Point
 pub type Rect = geometry.Rect
 pub type Span = geometry.Span
 pub type Curve = curve.Curve

@@ -209,6 +209,7 @@ pub spec fn Block.step_of(self, cell: Cell) -> Int {
 // Adds rectangles that hold exactly the block's cells for some steps. Only the parts at the two
 // ends of the stretch are split further, so there are at most four rectangles for each level of
 // splits.
+// allow(deep-input): a split about halves the area, so there are only some 60 levels.
 pub fn Block.add_rects(self, steps: Span, edit rects: List<Rect>) {
   decreases @rect.width + @rect.height
   claim terminates

@@ -3,6 +3,9 @@
 
 pub data Cell { x: Int, y: Int }
 
+// A point where grid lines cross. Point (x, y) is the top left corner of cell (x, y).
+pub data Point { x: Int, y: Int }
+
 // A rectangle of whole cells, whose top left cell is (x, y).
 pub data Rect { x: Int, y: Int, width: Int, height: Int }
 
