@@ -1,7 +1,7 @@
 // Slow, obvious versions that work cell by cell, for the tests to compare with.
 
 import ./curve { Curve }
-import ./geometry { Cell, Point, Span }
+import ./geometry { Cell, Point, Rect, Span }
 
 pub fn cells_of(curve: Curve, steps: Span) -> List<Cell> {
   List.filled_by(steps.size(), i => curve.cell_at(steps.start + i) else panic("a step has no cell"))
@@ -45,4 +45,23 @@ pub fn is_outline_of(outline: [Point], cells: [Cell]) -> Bool {
   }
 
   sides == border_sides(cells) and outline.first() == outline.min_by(point => (point.y, point.x))
+}
+
+// Tries every rectangle that fits in the cells. Of the largest, it takes the widest, then the
+// highest, and then the leftmost.
+pub fn best_label(cells: [Cell]) -> Rect? {
+  inside = Set.of(cells)
+  var fitting = List<Rect>()
+  for Cell { x, y } in cells {
+    var height = 1, room = cells.size
+    while room > 0 {
+      var width = 0
+      while width < room and inside.has(Cell { x: x + width, y: y + height - 1 }) { width += 1 }
+      fitting.push(Rect { x, y, width, height })
+      room = width
+      height += 1
+    }
+  }
+
+  fitting.min_by(rect => (-rect.width * rect.height, -rect.width, rect.y, rect.x))
 }
