@@ -28,6 +28,9 @@ pub fn Span.size(self) -> Int { @end - @start }
 
 pub fn Span.has(self, number: Int) -> Bool { @start <= number < @end }
 
+// Whether another span is inside this one, and doesn't run backward.
+pub fn Span.encloses(self, inner: Span) -> Bool { @start <= inner.start <= inner.end <= @end }
+
 pub spec fn times_covered(rects: [Rect], cell: Cell) -> Int {
   rects.count(
     rect => rect.x <= cell.x < rect.x + rect.width and rect.y <= cell.y < rect.y + rect.height
