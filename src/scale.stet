@@ -3,12 +3,29 @@
 // A span gets the steps whose middles fall inside it. Every boundary is rounded on its own, from
 // the start of the whole sequence, so errors never add up, and spans that nest or touch still do.
 
+part proofs/scale
+
 import ./geometry { Span }
 
 pub type Count = Int where it >= 1
 
-pub type Scale { pub readonly sequence: Span, pub readonly step_count: Count }
-  where is_measurable(sequence)
+// Where positions outnumber steps, each step shows a run of them, and a cut is where that run
+// starts. The cuts are evenly spaced, apart from those that `align_to` has moved.
+pub type Scale {
+  pub readonly sequence: Span,
+  pub readonly step_count: Count,
+  moved_cuts: Map<Int, Int> = Map(),
+} where is_measurable(sequence)
+  claim every step, cut in @moved_cuts { can_cut(@sequence, @step_count, step, cut) }
+
+// A cut is at one of the positions that round to its step, and those at the ends never move.
+spec fn can_cut(sequence: Span, step_count: Int, step: Int, cut: Int) -> Bool {
+  length = sequence.end - sequence.start
+  sequence.start <= cut <= sequence.end
+    and -length <= 2 * (step * length - (cut - sequence.start) * step_count) < length
+    and (step != 0 or cut == sequence.start)
+    and (step != step_count or cut == sequence.end)
+}
 
 // Whether a sequence has any positions, and few enough to count in an Int.
 pub fn is_measurable(sequence: Span) -> Bool {
@@ -30,6 +47,17 @@ fn nearest_boundary(boundary: Int, from: Count, to: Count) -> Int {
   claim -from <= 2 * (result * from - boundary * to) < from
 
   Int((2 * i128(boundary) * to + from - 1) / (2 * i128(from)))
+}
+
+// In the same picture, returns the piece of the second kind that's at the middle of one of the
+// first.
+fn piece_at_middle(piece: Int, from: Count, to: Count) -> Int {
+  require 0 <= piece < from
+  claim never panics
+  claim 0 <= result < to
+  claim 0 <= (2 * piece + 1) * to - 2 * result * from < 2 * from
+
+  Int((2 * i128(piece) + 1) * to / (2 * i128(from)))
 }
 
 // The number of steps that belong to earlier positions.
@@ -61,13 +89,54 @@ pub fn Scale.share_of(self, span: Span) -> Span {
   Span { start: @steps_before(span.start), end: @steps_before(span.end) }
 }
 
-pub proof fn nested_spans_get_nested_steps(scale: Scale, outer: Span, inner: Span) {
-  require scale.sequence.encloses(outer) and outer.encloses(inner)
-  claim scale.share_of(outer).encloses(scale.share_of(inner))
+fn Scale.is_crowded(self) -> Bool { @sequence.size() > @step_count }
+
+fn Scale.cut_before(self, step: Int) -> Int {
+  require @is_crowded() and 0 <= step <= @step_count
+  claim never panics
+  claim can_cut(@sequence, @step_count, step, result)
+
+  @moved_cuts.get(step)
+    else (@sequence.start + nearest_boundary(step, @step_count, @sequence.size()))
 }
 
-pub proof fn later_spans_get_later_steps(scale: Scale, early: Span, late: Span) {
-  require scale.sequence.encloses(early) and scale.sequence.encloses(late)
-  claim if early.end <= late.start { scale.share_of(early).end <= scale.share_of(late).start }
-  claim if early.end == late.start { scale.share_of(early).end == scale.share_of(late).start }
+// Moves the cuts at a span's ends outward, by at most half a step, so that its own steps show all
+// of its positions. Otherwise its first few could be shown in the region next door.
+pub fn Scale.align_to(edit self, span: Span) {
+  require @sequence.encloses(span) and not @is_too_small(span)
+  claim @sequence == old @sequence and @step_count == old @step_count
+
+  if not @is_crowded() { return }
+  steps = @share_of(span)
+  if span.start < @cut_before(steps.start) { @moved_cuts[steps.start] = span.start }
+  if span.end > @cut_before(steps.end) { @moved_cuts[steps.end] = span.end }
+}
+
+// The steps that show a position. There's just one, unless steps outnumber positions.
+pub fn Scale.steps_at(self, position: Int) -> Span {
+  require @sequence.has(position)
+  claim never panics
+  claim 0 <= result.start < result.end <= @step_count
+
+  if not @is_crowded() {
+    return @share_of(Span { start: position, end: position + 1 })
+  }
+
+  nearest = @steps_before(position)
+  step = if position < @cut_before(nearest) { nearest - 1 } else { nearest }
+  Span { start: step, end: step + 1 }
+}
+
+// The positions that a step shows. There's just one, unless positions outnumber steps.
+pub fn Scale.positions_at(self, step: Int) -> Span {
+  require 0 <= step < @step_count
+  claim never panics
+  claim @sequence.start <= result.start < result.end <= @sequence.end
+
+  if @is_crowded() {
+    return Span { start: @cut_before(step), end: @cut_before(step + 1) }
+  }
+
+  middle = @sequence.start + piece_at_middle(step, @step_count, @sequence.size())
+  Span { start: middle, end: middle + 1 }
 }

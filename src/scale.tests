@@ -32,3 +32,38 @@ test is_measurable {
   Span { start: 4, end: 4 }                => false
   Span { start: 4, end: 3 }                => false
 }
+
+fn positions_by_step(scale: Scale) -> List<(Int, Int)> {
+  List.filled_by(
+    scale.step_count,
+    step => (scale.positions_at(step).start, scale.positions_at(step).end),
+  )
+}
+
+test "steps show even runs of positions, until a span is aligned" {
+  var scale = Scale.new(Span { start: 100, end: 140 }, 4)
+  expect positions_by_step(scale) == [(100, 110), (110, 120), (120, 130), (130, 140)]
+  scale.align_to(Span { start: 107, end: 133 })
+  expect positions_by_step(scale) == [(100, 107), (107, 120), (120, 133), (133, 140)]
+}
+
+test "where steps outnumber positions, several show the same one" {
+  scale = Scale.new(Span { start: 7, end: 9 }, 5)
+  expect positions_by_step(scale) == [(7, 8), (7, 8), (8, 9), (8, 9), (8, 9)]
+  expect scale.steps_at(8) == Span { start: 2, end: 5 }
+}
+
+test "an aligned span's positions are all shown by its own steps" {
+  (length, step_count) = (each(1..=14), each(1..=9))
+  for start in 0..length {
+    for end in start + 1..=length {
+      var scale = Scale.new(Span { start: 0, end: length }, step_count)
+      span = Span { start, end }
+      if scale.is_too_small(span) { continue }
+      scale.align_to(span)
+      for position in start..end {
+        expect scale.share_of(span).encloses(scale.steps_at(position))
+      }
+    }
+  }
+}

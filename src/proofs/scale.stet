@@ -1,0 +1,44 @@
+// How a scale's answers compare with each other.
+
+part of scale
+
+pub proof fn steps_and_positions_agree(scale: Scale, step: Int, position: Int) {
+  require 0 <= step < scale.step_count and scale.sequence.has(position)
+  claim scale.steps_at(position).has(step) == scale.positions_at(step).has(position)
+
+  if scale.is_crowded() {
+    cut_is_in_order(scale, step, position)
+    cut_is_in_order(scale, step + 1, position)
+  } else {
+    offset = position - scale.sequence.start
+    middle_is_in_order(scale.sequence.size(), scale.step_count, step, offset)
+    middle_is_in_order(scale.sequence.size(), scale.step_count, step, offset + 1)
+  }
+}
+
+proof fn middle_is_in_order(length: Count, step_count: Count, step: Int, offset: Int) {
+  require 0 <= step < step_count and 0 <= offset <= length
+  claim (piece_at_middle(step, step_count, length) < offset)
+    == (step < nearest_boundary(offset, length, step_count))
+}
+
+proof fn cut_is_in_order(scale: Scale, step: Int, position: Int) {
+  require scale.is_crowded() and 0 <= step <= scale.step_count and scale.sequence.has(position)
+  claim (position < scale.cut_before(step)) == (scale.steps_at(position).start < step)
+}
+
+pub proof fn positions_keep_their_order(scale: Scale, early: Int, late: Int) {
+  require scale.sequence.start <= early <= late < scale.sequence.end
+  claim scale.steps_at(early).start <= scale.steps_at(late).start
+}
+
+pub proof fn nested_spans_get_nested_steps(scale: Scale, outer: Span, inner: Span) {
+  require scale.sequence.encloses(outer) and outer.encloses(inner)
+  claim scale.share_of(outer).encloses(scale.share_of(inner))
+}
+
+pub proof fn later_spans_get_later_steps(scale: Scale, early: Span, late: Span) {
+  require scale.sequence.encloses(early) and scale.sequence.encloses(late)
+  claim if early.end <= late.start { scale.share_of(early).end <= scale.share_of(late).start }
+  claim if early.end == late.start { scale.share_of(early).end == scale.share_of(late).start }
+}
