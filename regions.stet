@@ -5,6 +5,7 @@ pub module
 
 import ./src/curve
 import ./src/geometry
+import ./src/ranges
 
 pub type Cell = geometry.Cell
 pub type Point = geometry.Point
@@ -12,3 +13,5 @@ pub type Rect = geometry.Rect
 pub type Span = geometry.Span
 pub type Curve = curve.Curve
 pub type BadGrid = curve.BadGrid
+pub type Range = ranges.Range
+pub type BadRange = ranges.BadRange

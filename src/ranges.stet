@@ -1,0 +1,65 @@
+// The nested ranges that a caller supplies, and the check that they really nest.
+
+import ./geometry { Span }
+
+// The positions from `start` up to, but not including, `end`. A range is known by its index in the
+// caller's list, and `parent` is the index of an earlier range that encloses it.
+pub data Range { start: Int, end: Int, parent: Int? = none }
+
+pub fn Range.span(self) -> Span { Span { start: @start, end: @end } }
+
+// Each case holds the index of the range that's at fault, or of both.
+pub type BadRange =
+  | backward(Int)
+  | parent_not_earlier(Int)
+  | outside_parent(Int)
+  | outside_sequence(Int)
+  | overlap(Int, Int)
+
+BadRange is Shown {
+  fn text(self) -> Text {
+    match self {
+      :backward(i) => "range {i} ends before it starts"
+      :parent_not_earlier(i) => "the parent of range {i} isn't an earlier range in the list"
+      :outside_parent(i) => "range {i} isn't inside its parent"
+      :outside_sequence(i) => "range {i} isn't inside the sequence"
+      :overlap(i, j) => "ranges {i} and {j} are siblings, but they overlap"
+    }
+  }
+}
+
+// Every range is inside the sequence, and inside its parent, which comes before it.
+pub spec fn are_nested(sequence: Span, ranges: [Range]) -> Bool {
+  every i, range in ranges {
+    sequence.start <= range.start <= range.end <= sequence.end
+      and if range.parent is some(parent) {
+        0 <= parent < i and ranges[parent].start <= range.start and range.end <= ranges[parent].end
+      }
+  }
+}
+
+pub fn check_nesting(sequence: Span, ranges: [Range]) fails BadRange {
+  claim succeeds == are_nested(sequence, ranges)
+
+  for i, range in ranges {
+    if range.end < range.start { fail :backward(i) }
+    if not sequence.encloses(range.span()) { fail :outside_sequence(i) }
+    if range.parent is some(parent) {
+      if not (0 <= parent < i) { fail :parent_not_earlier(i) }
+      if not ranges[parent].span().encloses(range.span()) { fail :outside_parent(i) }
+    }
+  }
+}
+
+// Siblings may be listed in any order. An empty range has no position to share with another.
+pub fn check_siblings(ranges: [Range]) fails BadRange {
+  var order = List.filled_by(ranges.size, i => i)
+  order.retain(i => ranges[i].start < ranges[i].end)
+  order.sort_by(i => (ranges[i].parent else -1, ranges[i].start))
+  for at in 1..order.size {
+    (before, after) = (order[at - 1], order[at])
+    if ranges[before].parent == ranges[after].parent and ranges[before].end > ranges[after].start {
+      fail :overlap(min(before, after), max(before, after))
+    }
+  }
+}
