@@ -1,17 +1,24 @@
 // Folds a long ordered sequence into a rectangle along a Hilbert-style path, so that consecutive
-// ranges form compact regions.
+// ranges form compact regions with outlines and label spots. Start with `Layout.new`.
 
 pub module
 
 import ./src/curve
 import ./src/geometry
+import ./src/layout
 import ./src/ranges
+
+pub type Range = ranges.Range
+pub type Layout = layout.Layout
+pub type Region = layout.Region
+pub type SmallRange = layout.SmallRange
+pub type Curve = curve.Curve
 
 pub type Cell = geometry.Cell
 pub type Point = geometry.Point
 pub type Rect = geometry.Rect
 pub type Span = geometry.Span
-pub type Curve = curve.Curve
+
 pub type BadGrid = curve.BadGrid
-pub type Range = ranges.Range
+pub type BadSequence = layout.BadSequence
 pub type BadRange = ranges.BadRange

@@ -1,0 +1,96 @@
+// Puts the path, the scale and the ranges together.
+
+import ./curve { BadGrid, Curve }
+import ./geometry { Cell, Point, Rect, Span }
+import ./label { largest_rect }
+import ./mask { Mask }
+import ./outline { trace_outline }
+import ./ranges { BadRange, Range, check_nesting, check_siblings }
+import ./scale { Scale, is_measurable }
+
+// The cells of one range, which include those of its children.
+pub data Region {
+  // The range's index in the caller's list.
+  range: Int,
+  // The stretch of the path that it covers. Its size is the number of cells.
+  steps: Span,
+  // Its corners, clockwise from the left end of its top edge. The last joins up with the first.
+  outline: List<Point>,
+  // The largest rectangle inside it.
+  label: Rect,
+}
+
+// A range that's shorter than one cell's share of the sequence, and the cell that stands for it.
+pub data SmallRange { range: Int, cell: Cell }
+
+// Each range is in just one of the two lists, and both keep the caller's order. So drawing the
+// regions in turn puts children on top of their parents.
+pub type Layout {
+  pub readonly curve: Curve,
+  pub readonly regions: List<Region>,
+  pub readonly small_ranges: List<SmallRange>,
+  scale: Scale,
+}
+
+pub data BadSequence { sequence: Span }
+
+BadSequence is Shown {
+  fn text(self) -> Text {
+    "a sequence can't run from {@sequence.start} to {@sequence.end}, since its size has to be from 1 to {Int.max_value()}"
+  }
+}
+
+// Folds a sequence into a grid, and gives each range its place. The ranges needn't cover the
+// sequence, or their parents. The time taken depends on the number of ranges, and hardly on the
+// size of the grid or the sequence.
+pub fn Layout.new(width: Int, height: Int, sequence: Span, ranges: [Range]) -> Layout
+    fails BadGrid | BadSequence | BadRange {
+  curve = Curve.new(width, height)
+  if not is_measurable(sequence) { fail BadSequence { sequence } }
+  check_nesting(sequence, ranges)
+  check_siblings(ranges)
+
+  var scale = Scale.new(sequence, curve.cell_count())
+  for range in ranges {
+    if not scale.is_too_small(range.span()) { scale.align_to(range.span()) }
+  }
+
+  var regions = List<Region>(), small_ranges = List<SmallRange>()
+  anchors = anchor_positions(sequence, ranges)
+  for i, range in ranges {
+    if scale.is_too_small(range.span()) {
+      small_ranges.push(SmallRange { range: i, cell: first_cell_of(curve, scale, anchors[i]) })
+    } else {
+      regions.push(trace_region(curve, i, scale.share_of(range.span())))
+    }
+  }
+
+  Layout { curve, regions, small_ranges, scale }
+}
+
+fn trace_region(curve: Curve, range: Int, steps: Span) -> Region {
+  mask = Mask.new(curve.rects_of(steps))
+  Region { range, steps, outline: trace_outline(mask), label: largest_rect(mask) }
+}
+
+// For each range, the position whose cell would stand for it, which is its middle one. An empty
+// range has no position of its own, so it borrows the nearest one inside its parent.
+fn anchor_positions(sequence: Span, ranges: [Range]) -> List<Int> {
+  var anchors = List<Int>()
+  for range in ranges {
+    middle = range.start + range.span().size() / 2
+    anchor = match range.parent {
+      none => min(middle, sequence.end - 1)
+      some(parent) if ranges[parent].span().size() == 0 => anchors[parent]
+      some(parent) => min(middle, ranges[parent].end - 1)
+    }
+
+    anchors.push(anchor)
+  }
+
+  anchors
+}
+
+fn first_cell_of(curve: Curve, scale: Scale, position: Int) -> Cell {
+  curve.cell_at(scale.steps_at(position).start) else panic("the scale has the path's steps")
+}
