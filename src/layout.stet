@@ -5,6 +5,7 @@ import ./geometry { Cell, Point, Rect, Span }
 import ./label { largest_rect }
 import ./mask { Mask }
 import ./outline { trace_outline }
+import ./owners { Holding, Owners }
 import ./ranges { BadRange, Range, check_nesting, check_siblings }
 import ./scale { Scale, is_measurable }
 
@@ -30,6 +31,7 @@ pub type Layout {
   pub readonly regions: List<Region>,
   pub readonly small_ranges: List<SmallRange>,
   scale: Scale,
+  owners: Owners,
 }
 
 pub data BadSequence { sequence: Span }
@@ -65,8 +67,38 @@ pub fn Layout.new(width: Int, height: Int, sequence: Span, ranges: [Range]) -> L
     }
   }
 
-  Layout { curve, regions, small_ranges, scale }
+  holdings = regions.map(region => Holding {
+    range: region.range,
+    parent: ranges[region.range].parent,
+    steps: region.steps,
+  })
+
+  Layout { curve, regions, small_ranges, scale, owners: Owners.new(holdings) }
 }
+
+// Returns the cell that shows a position, or none if it's outside the sequence. If the grid has
+// more cells than the sequence has positions, this is the first of the position's cells.
+pub fn Layout.cell_of(self, position: Int) -> Cell? {
+  if @scale.sequence.has(position) { first_cell_of(@curve, @scale, position) } else { none }
+}
+
+// Returns the positions that a cell shows, which are at least one, or none if it's outside the
+// grid.
+pub fn Layout.positions_at(self, cell: Cell) -> Span? {
+  @scale.positions_at(try @curve.step_at(cell))
+}
+
+// Returns a few rectangles that hold exactly the cells that show any of some positions, as for
+// highlighting a selection. Positions outside the sequence have no cells.
+pub fn Layout.rects_of(self, positions: Span) -> List<Rect> {
+  start = max(positions.start, @scale.sequence.start)
+  end = min(positions.end, @scale.sequence.end)
+  if start >= end { return [] }
+  @curve.rects_of(Span { start: @scale.steps_at(start).start, end: @scale.steps_at(end - 1).end })
+}
+
+// Returns the index of the innermost range whose region has a cell, or none if no region has it.
+pub fn Layout.range_at(self, cell: Cell) -> Int? { @owners.at(try @curve.step_at(cell)) }
 
 fn trace_region(curve: Curve, range: Int, steps: Span) -> Region {
   mask = Mask.new(curve.rects_of(steps))
