@@ -1,12 +1,14 @@
 // Puts the path, the scale and the ranges together.
 
+part proofs/layout
+
 import ./curve { BadGrid, Curve }
 import ./geometry { Cell, Point, Rect, Span }
 import ./label { largest_rect }
 import ./mask { Mask }
 import ./outline { trace_outline }
 import ./owners { Holding, Owners }
-import ./ranges { BadRange, Range, check_nesting, check_siblings }
+import ./ranges { BadRange, Range, are_nested, check_nesting, check_siblings }
 import ./scale { Scale, is_measurable }
 
 // The cells of one range, which include those of its children.
@@ -33,6 +35,7 @@ pub type Layout {
   scale: Scale,
   owners: Owners,
 }
+  claim @scale.step_count == @curve.width * @curve.height
 
 pub data BadSequence { sequence: Span }
 
@@ -47,6 +50,28 @@ BadSequence is Shown {
 // size of the grid or the sequence.
 pub fn Layout.new(width: Int, height: Int, sequence: Span, ranges: [Range]) -> Layout
     fails BadGrid | BadSequence | BadRange {
+  claim if succeeds {
+    are_nested(sequence, ranges) and result.scale.sequence == sequence
+  }
+
+  claim if succeeds {
+    result.curve.width == width and result.curve.height == height
+  }
+
+  // Each range is listed once, with a region if it's long enough to fill a cell.
+  claim if succeeds {
+    every i, range in ranges {
+      result.regions.count(region => region.range == i)
+          == Int(fills_a_cell(range, sequence, width * height))
+        and result.small_ranges.count(small => small.range == i)
+          == Int(not fills_a_cell(range, sequence, width * height))
+    }
+  }
+
+  claim if succeeds {
+    every region in result.regions { has_its_share(region, ranges, result.scale) }
+  }
+
   curve = Curve.new(width, height)
   if not is_measurable(sequence) { fail BadSequence { sequence } }
   check_nesting(sequence, ranges)
@@ -54,12 +79,23 @@ pub fn Layout.new(width: Int, height: Int, sequence: Span, ranges: [Range]) -> L
 
   var scale = Scale.new(sequence, curve.cell_count())
   for range in ranges {
+    invariant scale.sequence == sequence and scale.step_count == width * height
+
     if not scale.is_too_small(range.span()) { scale.align_to(range.span()) }
   }
 
   var regions = List<Region>(), small_ranges = List<SmallRange>()
   anchors = anchor_positions(sequence, ranges)
   for i, range in ranges {
+    invariant every region in regions { region.range < i and has_its_share(region, ranges, scale) }
+    invariant every small in small_ranges { small.range < i }
+    invariant every done in 0..i {
+      regions.count(region => region.range == done)
+          == Int(fills_a_cell(ranges[done], sequence, width * height))
+        and small_ranges.count(small => small.range == done)
+          == Int(not fills_a_cell(ranges[done], sequence, width * height))
+    }
+
     if scale.is_too_small(range.span()) {
       small_ranges.push(SmallRange { range: i, cell: first_cell_of(curve, scale, anchors[i]) })
     } else {
@@ -79,12 +115,19 @@ pub fn Layout.new(width: Int, height: Int, sequence: Span, ranges: [Range]) -> L
 // Returns the cell that shows a position, or none if it's outside the sequence. If the grid has
 // more cells than the sequence has positions, this is the first of the position's cells.
 pub fn Layout.cell_of(self, position: Int) -> Cell? {
+  claim never panics
+  claim (result is not none) == @scale.sequence.has(position)
+
   if @scale.sequence.has(position) { first_cell_of(@curve, @scale, position) } else { none }
 }
 
 // Returns the positions that a cell shows, which are at least one, or none if it's outside the
 // grid.
 pub fn Layout.positions_at(self, cell: Cell) -> Span? {
+  claim never panics
+  claim (result is not none) == (0 <= cell.x < @curve.width and 0 <= cell.y < @curve.height)
+  claim if result is some(shown) { shown.start < shown.end and @scale.sequence.encloses(shown) }
+
   @scale.positions_at(try @curve.step_at(cell))
 }
 
@@ -101,6 +144,8 @@ pub fn Layout.rects_of(self, positions: Span) -> List<Rect> {
 pub fn Layout.range_at(self, cell: Cell) -> Int? { @owners.at(try @curve.step_at(cell)) }
 
 fn trace_region(curve: Curve, range: Int, steps: Span) -> Region {
+  claim result.range == range and result.steps == steps
+
   mask = Mask.new(curve.rects_of(steps))
   Region { range, steps, outline: trace_outline(mask), label: largest_rect(mask) }
 }

@@ -1,0 +1,67 @@
+// What's proved about a whole layout.
+
+part of layout
+
+spec fn fills_a_cell(range: Range, sequence: Span, cell_count: Int) -> Bool {
+  (range.end - range.start) * cell_count >= sequence.end - sequence.start
+}
+
+spec fn has_its_share(region: Region, ranges: [Range], scale: Scale) -> Bool {
+  0 <= region.range < ranges.size
+    and scale.sequence.encloses(ranges[region.range].span())
+    and not scale.is_too_small(ranges[region.range].span())
+    and region.steps == scale.share_of(ranges[region.range].span())
+}
+
+// A region is a stretch of the path, so it's connected. It has less than one cell more or fewer
+// than its range's exact share.
+pub proof fn regions_are_true_to_size(width: Int, height: Int, sequence: Span, ranges: [Range]) {
+  claim if Layout.new(width, height, sequence, ranges) returns map {
+    every region in map.regions {
+      range = ranges[region.range]
+      length = sequence.end - sequence.start
+      error = (region.steps.end - region.steps.start) * length
+        - (range.end - range.start) * (width * height)
+      0 <= region.steps.start < region.steps.end <= width * height and -length < error < length
+    }
+  }
+}
+
+// A region is inside its parent's, and the regions of ranges that are apart share no step.
+pub proof fn regions_nest(
+  width: Int,
+  height: Int,
+  sequence: Span,
+  ranges: [Range],
+  a: Region,
+  b: Region,
+) {
+  claim if Layout.new(width, height, sequence, ranges) returns map
+      and map.regions.has(a)
+      and map.regions.has(b) {
+    (ranges[b.range].parent != a.range or a.steps.encloses(b.steps))
+      and (ranges[a.range].end > ranges[b.range].start or a.steps.end <= b.steps.start)
+  }
+
+  if Layout.new(width, height, sequence, ranges) returns map
+      and map.regions.has(a)
+      and map.regions.has(b) {
+    (first, second) = (ranges[a.range].span(), ranges[b.range].span())
+    scale.later_spans_get_later_steps(map.scale, first, second)
+    if first.encloses(second) {
+      scale.nested_spans_get_nested_steps(map.scale, first, second)
+    }
+  }
+}
+
+pub proof fn a_position_is_shown_in_its_cell(map: Layout, position: Int) {
+  claim if map.cell_of(position) is some(cell) {
+    map.positions_at(cell) is some(shown) and shown.has(position)
+  }
+
+  if map.scale.sequence.has(position) {
+    step = map.scale.steps_at(position).start
+    curve.each_step_has_its_own_cell(map.curve, step)
+    scale.steps_and_positions_agree(map.scale, step, position)
+  }
+}
