@@ -22,6 +22,8 @@ pub proof fn each_step_has_its_own_cell(curve: Curve, step: Int) {
   claim if curve.cell_at(step) is some(cell) { curve.step_at(cell) == step }
 
   if curve.body.has_step(step) { block.step_leads_back(curve.body, step) }
+
+  // The same goes for the tail.
   if curve.tail is some(tail) and tail.has_step(step) { block.step_leads_back(tail, step) }
 }
 
@@ -30,6 +32,8 @@ pub proof fn each_cell_is_visited(curve: Curve, cell: Cell) {
   claim if curve.step_at(cell) is some(step) { curve.cell_at(step) == cell }
 
   if curve.body.rect.has(cell) { block.cell_leads_back(curve.body, cell) }
+
+  // The same goes for the tail.
   if curve.tail is some(tail) and tail.rect.has(cell) { block.cell_leads_back(tail, cell) }
 }
 
@@ -44,6 +48,8 @@ pub proof fn each_step_crosses_a_side(curve: Curve, step: Int) {
   if step + 1 < curve.body.end_step() { block.steps_share_a_side(curve.body, step) }
   if curve.tail is some(tail) {
     block.ends_are_corners(tail)
+
+    // The corners cover the step from the body to the tail, and this covers those inside it.
     if tail.has_step(step) { block.steps_share_a_side(tail, step) }
   }
 }
