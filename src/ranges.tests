@@ -62,5 +62,10 @@ test "an empty range or a cousin doesn't hide an overlap" {
 }
 
 test "a fault is put in words" {
+  expect "{BadRange.backward(2)}" == "range 2 ends before it starts"
+  expect "{BadRange.parent_not_earlier(2)}"
+    == "the parent of range 2 isn't an earlier range in the list"
+  expect "{BadRange.outside_parent(2)}" == "range 2 isn't inside its parent"
+  expect "{BadRange.outside_sequence(2)}" == "range 2 isn't inside the sequence"
   expect "{BadRange.overlap(2, 5)}" == "ranges 2 and 5 are siblings, but they overlap"
 }
