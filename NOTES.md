@@ -12,3 +12,13 @@
 5. A label rectangle is inside its region, and no larger rectangle is.
 6. The mappings agree with each other and with the picture: a position's cell leads back to that position, and is inside every region whose range has that position.
 7. Regions are compact, whatever the grid's proportions.
+
+## Other rules that a user would notice
+- A region gets the cells whose middles fall inside its range. A cell that goes to no child still belongs to the parent, and one that goes to no range has no owner.
+- Cells show even runs of positions, except that a run's edge moves, by up to about half a cell, to keep a region's positions in its own cells.
+- A small range's cell is that of its middle position. Several may share it, and it may be in a sibling's region.
+- An empty range is accepted, never overlaps anything, and is listed as small. It has the cell of the position where it starts, or of the one before if that's the end of its parent or the sequence. Inside an empty parent, it has the parent's cell.
+- An empty sequence is refused, since its cells would have nothing to show.
+- Of label rectangles with the same area, the widest wins, then the highest, and then the leftmost.
+- The path starts at the top left cell. It ends at the other end of the long side (the top, in a square), unless that side is odd and the short one is even. Then it ends elsewhere on the border.
+- An outline starts at the left end of its top edge, has a point only where it turns, and doesn't repeat its first point.
