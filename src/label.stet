@@ -24,6 +24,8 @@ pub fn largest_rect(mask: Mask) -> Rect {
 
       var left = x
       while open.last() is some(tallest) and tallest.height >= height {
+        decreases open.size
+
         rect = Rect {
           x: tallest.left,
           y: bottom - tallest.height,
