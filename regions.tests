@@ -34,6 +34,16 @@ test "a tiny or empty range at its parent's edge isn't shown next door" {
   expect map.small_ranges.map(small => small.cell.x) == [4, 4, 4, 5, 5, 9]
 }
 
+test "a small range that straddles two cells gets the one with its middle" {
+  (start, end, x) = each((18, 27, 2), (13, 22, 1), (19, 21, 2), (18, 21, 1))
+  map = Layout.new(10, 1, Span { start: 0, end: 100 }, [
+    Range { start, end },
+    Range { start, end, parent: 0 },
+  ])
+
+  expect map.small_ranges.map(small => small.cell.x) == [x, x]
+}
+
 test "there needn't be any ranges" {
   map = Layout.new(3, 2, Span { start: 0, end: 1 }, [])
   expect map.regions.is_empty() and map.small_ranges.is_empty()
@@ -165,6 +175,26 @@ test "each range gets its share, or else a cell in the regions around it" (
       ancestor = case.given[i].parent
     }
   }
+}
+
+test "a small range has the cell of its middle, or of the nearest position if it's empty" (
+  width: Side,
+  height: Side,
+  seed: u64,
+) {
+  case = sample(width, height, seed)
+  for small in case.map.small_ranges {
+    expect case.map.cell_of(case.standing_for(small.range)) == small.cell
+  }
+}
+
+// The position whose cell should stand for a small range, as NOTES.md words it.
+fn Sample.standing_for(self, index: Int) -> Int {
+  Range { start, end, parent } = @given[index]
+  if start < end { return Int((i128(start) + end).floor_div(2)) }
+  if parent is some(i) and @given[i].start == @given[i].end { return @standing_for(i) }
+  around = parent.map(i => @given[i].span()) else @sequence
+  if start == around.end { start - 1 } else { start }
 }
 
 fn Sample.all_cells(self) -> List<Cell> {
