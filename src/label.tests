@@ -1,6 +1,7 @@
+import random
 import ./curve { Curve }
 import ./geometry { Span }
-import ./plain { best_label, cells_of }
+import ./plain { any_curve, any_stretch, best_label, best_label_of_rects, cells_of }
 
 fn label(curve: Curve, steps: Span) -> Rect { largest_rect(Mask.new(curve.rects_of(steps))) }
 
@@ -36,4 +37,17 @@ test "so do stretches of larger grids" (width: Side, height: Side, a: u32, b: u3
   (first, last) = (Int(a) % (width * height), Int(b) % (width * height))
   steps = Span { start: min(first, last), end: max(first, last) + 1 }
   expect label(curve, steps) == best_label(cells_of(curve, steps))
+}
+
+test "so do stretches of grids of any size" (seed: u64) {
+  var rng = random.new(seed)
+  curve = any_curve(edit rng)
+  steps = any_stretch(edit rng, curve)
+  expect label(curve, steps) == best_label_of_rects(curve.rects_of(steps))
+}
+
+test "so does nearly all of the largest grid" {
+  curve = Curve.new((1 << 31) - 1, (1 << 31) - each(1, 2))
+  steps = Span { start: curve.cell_count() / 7, end: curve.cell_count() - 1_000_003 }
+  expect label(curve, steps) == best_label_of_rects(curve.rects_of(steps))
 }

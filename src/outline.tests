@@ -1,6 +1,7 @@
+import random
 import ./curve { Curve }
 import ./geometry { Rect, Span }
-import ./plain { cells_of, is_outline_of }
+import ./plain { any_curve, any_stretch, cells_of, is_outline_of, is_outline_of_rects }
 
 fn is_traced_right(curve: Curve, steps: Span) -> Bool {
   is_outline_of(trace_outline(Mask.new(curve.rects_of(steps))), cells_of(curve, steps))
@@ -32,4 +33,18 @@ test "so are stretches of larger grids" (width: Side, height: Side, a: u32, b: u
     start: min(first, last),
     end: max(first, last) + 1,
   })
+}
+
+test "so are stretches of grids of any size" (seed: u64) {
+  var rng = random.new(seed)
+  curve = any_curve(edit rng)
+  rects = curve.rects_of(any_stretch(edit rng, curve))
+  expect is_outline_of_rects(trace_outline(Mask.new(rects)), rects)
+}
+
+test "so is nearly all of the largest grid" {
+  curve = Curve.new((1 << 31) - 1, (1 << 31) - each(1, 2))
+  rects =
+    curve.rects_of(Span { start: curve.cell_count() / 7, end: curve.cell_count() - 1_000_003 })
+  expect is_outline_of_rects(trace_outline(Mask.new(rects)), rects)
 }

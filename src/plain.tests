@@ -1,5 +1,7 @@
-// Slow, obvious versions that work cell by cell, for the tests to compare with.
+// Slow, obvious versions for the tests to compare with. They work cell by cell, or for a region
+// that has too many cells, patch by patch.
 
+import random
 import ./curve { Curve }
 import ./geometry { Cell, Point, Rect, Span }
 
@@ -63,5 +65,81 @@ pub fn best_label(cells: [Cell]) -> Rect? {
     }
   }
 
-  fitting.min_by(rect => (-rect.width * rect.height, -rect.width, rect.y, rect.x))
+  fitting.min_by(label_rank)
+}
+
+fn label_rank(rect: Rect) -> (Int, Int, Int, Int) {
+  (-rect.width * rect.height, -rect.width, rect.y, rect.x)
+}
+
+// A shape, cut along every line where one of its rectangles has a side. Each piece is a patch, and
+// is written as a cell whose x and y count the lines.
+data Patches { xs: List<Int>, ys: List<Int>, filled: List<Cell> }
+
+fn Patches.new(rects: [Rect]) -> Patches {
+  xs = Set.of(rects.flat_map(rect => [rect.x, rect.x + rect.width])).keys().sorted()
+  ys = Set.of(rects.flat_map(rect => [rect.y, rect.y + rect.height])).keys().sorted()
+  var filled = List<Cell>()
+  for row, y in ys {
+    in_row = rects.filter(rect => rect.y <= y < rect.y + rect.height)
+    for column, x in xs {
+      if in_row.any(rect => rect.has(Cell { x, y })) { filled.push(Cell { x: column, y: row }) }
+    }
+  }
+
+  Patches { xs, ys, filled }
+}
+
+// The same as `is_outline_of`, for a shape of any size.
+pub fn is_outline_of_rects(outline: [Point], rects: [Rect]) -> Bool {
+  Patches { xs, ys, filled } = Patches.new(rects)
+  on_lines = outline.filter_map(point => Point { x: try xs.find(point.x), y: try ys.find(point.y) })
+  on_lines.size == outline.size and is_outline_of(on_lines, filled)
+}
+
+// The same as `best_label`, for a shape of any size. Between every two rows, it tries each run of
+// columns that are filled all the way down.
+pub fn best_label_of_rects(rects: [Rect]) -> Rect? {
+  Patches { xs, ys, filled } = Patches.new(rects)
+  inside = Set.of(filled)
+  var fitting = List<Rect>()
+  for top, y in ys {
+    var columns = List.filled_by(xs.size, column => column)
+    for row in top..ys.size - 1 {
+      columns.retain(column => inside.has(Cell { x: column, y: row }))
+      var first = 0
+      for at, column in columns {
+        if columns.get(at + 1) == column + 1 { continue }
+        x = xs[columns[first]]
+        fitting.push(Rect { x, y, width: xs[column + 1] - x, height: ys[row + 1] - y })
+        first = at + 1
+      }
+    }
+  }
+
+  fitting.min_by(label_rank)
+}
+
+// A number from 1 to `limit`, where each number of digits is about as likely as any other.
+pub fn any_scale(edit rng: random.Rng, limit: Int) -> Int {
+  digits = limit.to_radix(2, 1).size
+  1 + rng.below(max(1, limit >> rng.below(digits)))
+}
+
+// A grid whose sides may be as long as they can be. Half of them are near enough to a square that
+// the path winds at every scale.
+pub fn any_curve(edit rng: random.Rng) -> Curve {
+  longest = (1 << 31) - 1
+  if rng.below(2) == 0 {
+    return Curve.new(any_scale(edit rng, longest), any_scale(edit rng, longest))
+  }
+
+  limit = longest >> rng.below(20)
+  Curve.new(limit - rng.below(limit * 3 / 4), limit - rng.below(limit * 3 / 4))
+}
+
+pub fn any_stretch(edit rng: random.Rng, curve: Curve) -> Span {
+  size = any_scale(edit rng, curve.cell_count())
+  start = rng.below(curve.cell_count() - size + 1)
+  Span { start, end: start + size }
 }
