@@ -1,5 +1,5 @@
 import random
-import ./src/plain { best_label, cells_of, is_outline_of }
+import ./src/plain { any_curve, any_scale, best_label, cells_of, is_outline_of }
 
 test "a disk's folders get regions, and a tiny file gets a cell to stand for it" {
   map = Layout.new(4, 4, Span { start: 0, end: 1600 }, [
@@ -259,4 +259,95 @@ test "nothing is found outside the grid or the sequence" {
   expect map.positions_at(outside) is none and map.range_at(outside) is none
   expect map.rects_of(Span { start: 60, end: Int.max_value() }).is_empty()
   expect map.rects_of(Span { start: 9, end: 3 }).is_empty()
+}
+
+// A sequence of any size, anywhere among the Ints, in which many ranges are tiny and are at their
+// parent's edge.
+fn large_sample(width: Int, height: Int, edit rng: random.Rng) -> Sample {
+  size = any_scale(edit rng, Int.max_value())
+  room = Int.max_value() - size
+  start = [0, Int.min_value(), room, rng.below(room + 1), -size / 2][rng.below(5)]
+  sequence = Span { start, end: start + size }
+
+  var given = List<Range>()
+  add_lopsided_ranges(edit given, edit rng, sequence, none, 3)
+  Sample { sequence, given, map: Layout.new(width, height, sequence, given) }
+}
+
+fn add_lopsided_ranges(
+  edit all: List<Range>,
+  edit rng: random.Rng,
+  span: Span,
+  parent: Int?,
+  levels: Int,
+) {
+  if levels == 0 { return }
+  var cuts: List<Int> = [span.start, span.end]
+  for _ in 0..rng.below(5) {
+    offset = if span.size() == 0 { 0 } else { any_scale(edit rng, span.size()) }
+    cuts.push(if rng.below(2) == 0 { span.start + offset } else { span.end - offset })
+  }
+
+  cuts.sort()
+  for i in reverse 1..cuts.size {
+    if rng.below(5) == 0 { continue }
+    piece = Range { start: cuts[i - 1], end: cuts[i], parent }
+    all.push(piece)
+    add_lopsided_ranges(edit all, edit rng, piece.span(), all.size - 1, levels - 1)
+  }
+}
+
+// A large sample on a small grid, where ranges compete for cells, or on a grid of any size.
+fn large_sample_on_any_grid(seed: u64) -> Sample {
+  var rng = random.new(seed)
+  curve = each(Curve.new(1 + rng.below(14), 1 + rng.below(14)), any_curve(edit rng))
+  large_sample(curve.width, curve.height, edit rng)
+}
+
+fn Sample.step_of(self, position: Int) -> Int {
+  cell = @map.cell_of(position) else panic("a position has no cell")
+  @map.curve.step_at(cell) else panic("a cell has no step")
+}
+
+test "in a sequence of any size, a range's cells are in the regions around it" (seed: u64) {
+  case = large_sample_on_any_grid(seed)
+  for region in case.map.regions {
+    range = case.given[region.range]
+    for position in [range.start, range.end - 1] {
+      expect region.steps.has(case.step_of(position))
+      expect case.map.cell_of(position) is some(cell) and case.shown_at(cell).has(position)
+    }
+  }
+
+  for small in case.map.small_ranges {
+    position = case.standing_for(small.range)
+    expect case.map.cell_of(position) == small.cell
+    var ancestor = case.given[small.range].parent
+    while ancestor is some(i) {
+      if case.map.regions.first_where(region => region.range == i) is some(region) {
+        expect region.steps.has(case.step_of(position))
+      }
+
+      ancestor = case.given[i].parent
+    }
+  }
+}
+
+test "in a sequence of any size, the owner changes right at a region's ends" (seed: u64) {
+  case = large_sample_on_any_grid(seed)
+  for Region { steps, .. } in case.map.regions {
+    for step in [steps.start - 1, steps.start, steps.end - 1, steps.end] {
+      cell = case.map.curve.cell_at(step) else continue
+      expect case.map.range_at(cell)
+        == case.map.regions.last_where(region => region.steps.has(step))?.range
+    }
+  }
+}
+
+test "in a sequence of any size, selecting a range selects its region" (seed: u64) {
+  case = large_sample_on_any_grid(seed)
+  for region in case.map.regions {
+    expect case.map.rects_of(case.given[region.range].span())
+      == case.map.curve.rects_of(region.steps)
+  }
 }
