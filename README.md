@@ -61,8 +61,8 @@ A lookup returns none for what's outside the grid or the sequence. Nothing is st
 - On every grid, the path visits each cell exactly once, and always steps to a cell that shares a side.
 - Each range is listed exactly once. It has a region if it's at least one cell's share of the sequence, and is a small range otherwise.
 - A region's steps are one unbroken stretch of the path, so its cells are connected. Their number is less than one away from the range's exact share.
-- A region's steps are inside its parent's, and ranges that don't overlap share none.
-- Ranges are only accepted if each is inside the sequence and its parent.
+- A region's steps are inside its parent's, and siblings share none.
+- `Layout.new` refuses input exactly when the table above says so.
 - Every position has a cell, every cell shows at least one position, and a position is among those that its cell shows.
 - `Curve.rects_of` covers each cell of a stretch once, and no others.
 
@@ -70,7 +70,7 @@ A lookup returns none for what's outside the grid or the sequence. Nothing is st
 These are tested on small and generated inputs, mostly against slow, cell-by-cell versions:
 - An outline is one loop around exactly its region, and a label is the largest rectangle inside it.
 - A position's cell is in every region whose range has that position, and a small range's cell is in the regions of all its ancestors.
-- Overlapping siblings are refused, and valid input is laid out without a failure or a panic.
+- Valid input is laid out without a panic.
 - `range_at` and `Layout.rects_of` find the right range and cells.
 - Regions are compact: the box around one is at most three times as long as any shape with that many cells would need. A square whose side is a power of two gets Hilbert's own curve.
 

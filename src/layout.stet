@@ -8,7 +8,7 @@ import ./label { largest_rect }
 import ./mask { Mask }
 import ./outline { trace_outline }
 import ./owners { Holding, Owners }
-import ./ranges { BadRange, Range, are_nested, check_nesting, check_siblings }
+import ./ranges { BadRange, Range, are_nested, are_siblings_apart, check_nesting, check_siblings }
 import ./scale { Scale, is_measurable }
 
 // The cells of one range, which include those of its children.
@@ -45,14 +45,21 @@ BadSequence is Shown {
   }
 }
 
+spec fn can_lay_out(width: Int, height: Int, sequence: Span, ranges: [Range]) -> Bool {
+  1 <= width < 1 << 31
+    and 1 <= height < 1 << 31
+    and 1 <= sequence.end - sequence.start < 1 << 63
+    and are_nested(sequence, ranges)
+    and are_siblings_apart(ranges)
+}
+
 // Folds a sequence into a grid, and gives each range its place. The ranges needn't cover the
 // sequence, or their parents. The time taken depends on the number of ranges, and hardly on the
 // size of the grid or the sequence.
 pub fn Layout.new(width: Int, height: Int, sequence: Span, ranges: [Range]) -> Layout
     fails BadGrid | BadSequence | BadRange {
-  claim if succeeds {
-    are_nested(sequence, ranges) and result.scale.sequence == sequence
-  }
+  claim succeeds == can_lay_out(width, height, sequence, ranges)
+  claim if succeeds { result.scale.sequence == sequence }
 
   claim if succeeds {
     result.curve.width == width and result.curve.height == height

@@ -51,8 +51,30 @@ pub fn check_nesting(sequence: Span, ranges: [Range]) fails BadRange {
   }
 }
 
-// Siblings may be listed in any order. An empty range has no position to share with another.
+// Whether two ranges have a position in common. An empty range has none.
+pub spec fn overlap(a: Range, b: Range) -> Bool { max(a.start, b.start) < min(a.end, b.end) }
+
+pub spec fn are_siblings_apart(ranges: [Range]) -> Bool {
+  every j in 0..ranges.size {
+    every i in 0..j {
+      ranges[i].parent != ranges[j].parent or not overlap(ranges[i], ranges[j])
+    }
+  }
+}
+
+// Siblings may be listed in any order.
 pub fn check_siblings(ranges: [Range]) fails BadRange {
+  // Otherwise a parent of -1 would be sorted among the ranges that have none.
+  proved require every range in ranges { range.parent != -1 }
+  claim never panics
+  claim succeeds == are_siblings_apart(ranges)
+  claim if fails fault {
+    fault is :overlap(i, j)
+      and 0 <= i < j < ranges.size
+      and ranges[i].parent == ranges[j].parent
+      and overlap(ranges[i], ranges[j])
+  }
+
   var order = List.filled_by(ranges.size, i => i)
   order.retain(i => ranges[i].start < ranges[i].end)
   order.sort_by(i => (ranges[i].parent else -1, ranges[i].start))

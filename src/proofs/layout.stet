@@ -54,6 +54,42 @@ pub proof fn regions_nest(
   }
 }
 
+// No two siblings' regions share a step, and so they share no cell.
+pub proof fn siblings_share_no_step(
+  width: Int,
+  height: Int,
+  sequence: Span,
+  ranges: [Range],
+  a: Region,
+  b: Region,
+) {
+  claim if Layout.new(width, height, sequence, ranges) returns map
+      and map.regions.has(a)
+      and map.regions.has(b)
+      and a.range != b.range
+      and ranges[a.range].parent == ranges[b.range].parent {
+    a.steps.end <= b.steps.start or b.steps.end <= a.steps.start
+  }
+
+  regions_nest(width, height, sequence, ranges, a, b)
+  regions_nest(width, height, sequence, ranges, b, a)
+}
+
+// A region's parent is never a small range, so there's always a region for it to be inside.
+pub proof fn a_parent_has_a_region(
+  width: Int,
+  height: Int,
+  sequence: Span,
+  ranges: [Range],
+  child: Region,
+) {
+  claim if Layout.new(width, height, sequence, ranges) returns map
+      and map.regions.has(child)
+      and ranges[child.range].parent is some(parent) {
+    map.regions.count(region => region.range == parent) == 1
+  }
+}
+
 pub proof fn a_position_is_shown_in_its_cell(map: Layout, position: Int) {
   claim if map.cell_of(position) is some(cell) {
     map.positions_at(cell) is some(shown) and shown.has(position)
