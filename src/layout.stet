@@ -3,13 +3,16 @@
 part proofs/layout
 
 import ./curve { BadGrid, Curve }
-import ./geometry { Cell, Point, Rect, Span }
+import ./geometry { Cell, Point, Rect, Span, times_covered }
 import ./label { largest_rect }
 import ./mask { Mask }
 import ./outline { trace_outline }
 import ./owners { Holding, Owners }
-import ./ranges { BadRange, Range, are_nested, are_siblings_apart, check_nesting, check_siblings }
-import ./scale { Scale, is_measurable }
+import ./ranges {
+  BadRange, Range, are_nested, are_siblings_apart, check_nesting, check_siblings,
+  only_ancestors_overlap, overlap,
+}
+import ./scale { Count, Scale, is_measurable }
 
 // The cells of one range, which include those of its children.
 pub data Region {
@@ -84,13 +87,7 @@ pub fn Layout.new(width: Int, height: Int, sequence: Span, ranges: [Range]) -> L
   check_nesting(sequence, ranges)
   check_siblings(ranges)
 
-  var scale = Scale.new(sequence, curve.cell_count())
-  for range in ranges {
-    invariant scale.sequence == sequence and scale.step_count == width * height
-
-    if not scale.is_too_small(range.span()) { scale.align_to(range.span()) }
-  }
-
+  scale = aligned_scale(sequence, curve.cell_count(), ranges)
   var regions = List<Region>(), small_ranges = List<SmallRange>()
   anchors = anchor_positions(sequence, ranges)
   for i, range in ranges {
@@ -149,6 +146,37 @@ pub fn Layout.rects_of(self, positions: Span) -> List<Rect> {
 
 // Returns the index of the innermost range whose region has a cell, or none if no region has it.
 pub fn Layout.range_at(self, cell: Cell) -> Int? { @owners.at(try @curve.step_at(cell)) }
+
+// A scale that shows each range's positions in its own steps, if it's long enough to have any.
+fn aligned_scale(sequence: Span, step_count: Count, ranges: [Range]) -> Scale {
+  require is_measurable(sequence)
+  proved require are_nested(sequence, ranges) and are_siblings_apart(ranges)
+  claim never panics
+  claim result.sequence == sequence and result.step_count == step_count
+  claim every range in ranges {
+    if fills_a_cell(range, sequence, step_count) { result.is_aligned_to(range.span()) }
+  }
+
+  var scale = Scale.new(sequence, step_count)
+  for i, range in ranges {
+    invariant scale.sequence == sequence and scale.step_count == step_count
+    invariant every done in 0..i {
+      if fills_a_cell(ranges[done], sequence, step_count) {
+        scale.is_aligned_to(ranges[done].span())
+      }
+    }
+
+    prove every done in 0..i {
+      if overlap(ranges[done], range) { ranges[done].span().encloses(range.span()) }
+    } by {
+      only_ancestors_overlap(sequence, ranges, done, i)
+    }
+
+    if not scale.is_too_small(range.span()) { scale.align_to(range.span()) }
+  }
+
+  scale
+}
 
 fn trace_region(curve: Curve, range: Int, steps: Span) -> Region {
   claim result.range == range and result.steps == steps

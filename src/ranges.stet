@@ -1,5 +1,7 @@
 // The nested ranges that a caller supplies, and the check that they really nest.
 
+part proofs/ranges
+
 import ./geometry { Span }
 
 // The positions from `start` up to, but not including, `end`. A range is known by its index in the

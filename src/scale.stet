@@ -100,11 +100,31 @@ fn Scale.cut_before(self, step: Int) -> Int {
     else (@sequence.start + nearest_boundary(step, @step_count, @sequence.size()))
 }
 
+// Whether a span is long enough for steps of its own, and no cut puts any of it in other steps.
+pub spec fn Scale.is_aligned_to(self, span: Span) -> Bool {
+  @sequence.encloses(span)
+    and not @is_too_small(span)
+    and if @is_crowded() {
+      @cut_before(@share_of(span).start) <= span.start
+        and span.end <= @cut_before(@share_of(span).end)
+    }
+}
+
 // Moves the cuts at a span's ends outward, by at most half a step, so that its own steps show all
 // of its positions. Otherwise its first few could be shown in the region next door.
 pub fn Scale.align_to(edit self, span: Span) {
   require @sequence.encloses(span) and not @is_too_small(span)
+  claim never panics
   claim @sequence == old @sequence and @step_count == old @step_count
+  claim @is_aligned_to(span)
+
+  // Spans that enclose this one, or are apart from it, stay aligned.
+  claim every other: Span {
+    if (old self).is_aligned_to(other)
+        and (other.encloses(span) or other.end <= span.start or span.end <= other.start) {
+      @is_aligned_to(other)
+    }
+  }
 
   if not @is_crowded() { return }
   steps = @share_of(span)

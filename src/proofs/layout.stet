@@ -9,7 +9,7 @@ spec fn fills_a_cell(range: Range, sequence: Span, cell_count: Int) -> Bool {
 spec fn has_its_share(region: Region, ranges: [Range], scale: Scale) -> Bool {
   0 <= region.range < ranges.size
     and scale.sequence.encloses(ranges[region.range].span())
-    and not scale.is_too_small(ranges[region.range].span())
+    and scale.is_aligned_to(ranges[region.range].span())
     and region.steps == scale.share_of(ranges[region.range].span())
 }
 
@@ -99,5 +99,62 @@ pub proof fn a_position_is_shown_in_its_cell(map: Layout, position: Int) {
     step = map.scale.steps_at(position).start
     curve.each_step_has_its_own_cell(map.curve, step)
     scale.steps_and_positions_agree(map.scale, step, position)
+  }
+}
+
+// Every cell that shows a position is in each region whose range has that position.
+pub proof fn a_position_is_shown_in_its_regions(
+  width: Int,
+  height: Int,
+  sequence: Span,
+  ranges: [Range],
+  region: Region,
+  position: Int,
+  cell: Cell,
+) {
+  claim if Layout.new(width, height, sequence, ranges) returns map
+      and map.regions.has(region)
+      and ranges[region.range].span().has(position)
+      and map.positions_at(cell) is some(shown)
+      and shown.has(position) {
+    map.curve.step_at(cell) is some(step) and region.steps.has(step)
+  }
+
+  if Layout.new(width, height, sequence, ranges) returns map
+      and map.regions.has(region)
+      and ranges[region.range].span().has(position)
+      and map.curve.step_at(cell) is some(step) {
+    scale.aligned_spans_keep_their_positions(map.scale, ranges[region.range].span(), position)
+    scale.steps_and_positions_agree(map.scale, step, position)
+  }
+}
+
+// Of the cells that show a position, `cell_of` gives the first on the path.
+pub proof fn a_position_maps_to_its_first_cell(map: Layout, position: Int, cell: Cell) {
+  claim if map.positions_at(cell) is some(shown) and shown.has(position) {
+    map.cell_of(position) is some(first)
+      and map.curve.step_at(first) is some(first_step)
+      and map.curve.step_at(cell) is some(step)
+      and first_step <= step
+  }
+
+  if map.scale.sequence.has(position) and map.curve.step_at(cell) is some(step) {
+    curve.each_step_has_its_own_cell(map.curve, map.scale.steps_at(position).start)
+    scale.steps_and_positions_agree(map.scale, step, position)
+  }
+}
+
+// A selection's rectangles cover each cell that shows any of it once, and no other cell.
+pub proof fn a_selection_covers_its_cells(map: Layout, selected: Span, cell: Cell) {
+  claim times_covered(map.rects_of(selected), cell) == Int(
+    map.positions_at(cell) is some(shown)
+      and max(shown.start, selected.start) < min(shown.end, selected.end)
+  )
+
+  start = max(selected.start, map.scale.sequence.start)
+  end = min(selected.end, map.scale.sequence.end)
+  if start < end and map.curve.step_at(cell) is some(step) {
+    scale.steps_and_positions_keep_one_order(map.scale, step, start)
+    scale.steps_and_positions_keep_one_order(map.scale, step, end - 1)
   }
 }

@@ -42,3 +42,31 @@ pub proof fn later_spans_get_later_steps(scale: Scale, early: Span, late: Span) 
   claim if early.end <= late.start { scale.share_of(early).end <= scale.share_of(late).start }
   claim if early.end == late.start { scale.share_of(early).end == scale.share_of(late).start }
 }
+
+// An aligned span's positions are shown by its own steps alone.
+pub proof fn aligned_spans_keep_their_positions(scale: Scale, span: Span, position: Int) {
+  require scale.is_aligned_to(span) and span.has(position)
+  claim scale.share_of(span).encloses(scale.steps_at(position))
+
+  if scale.is_crowded() {
+    cut_is_in_order(scale, scale.share_of(span).start, position)
+    cut_is_in_order(scale, scale.share_of(span).end, position)
+  } else {
+    nested_spans_get_nested_steps(scale, span, Span { start: position, end: position + 1 })
+  }
+}
+
+pub proof fn steps_and_positions_keep_one_order(scale: Scale, step: Int, position: Int) {
+  require 0 <= step < scale.step_count and scale.sequence.has(position)
+  claim (step < scale.steps_at(position).start) == (scale.positions_at(step).end <= position)
+  claim (step < scale.steps_at(position).end) == (scale.positions_at(step).start <= position)
+
+  if scale.is_crowded() {
+    cut_is_in_order(scale, step, position)
+    cut_is_in_order(scale, step + 1, position)
+  } else {
+    offset = position - scale.sequence.start
+    middle_is_in_order(scale.sequence.size(), scale.step_count, step, offset)
+    middle_is_in_order(scale.sequence.size(), scale.step_count, step, offset + 1)
+  }
+}
