@@ -9,7 +9,7 @@ import ./mask { Mask }
 import ./outline { trace_outline }
 import ./owners { Holding, Owners }
 import ./ranges {
-  BadRange, Range, are_nested, are_siblings_apart, check_nesting, check_siblings,
+  BadRange, Range, are_nested, are_siblings_apart, check_nesting, check_siblings, is_ancestor,
   only_ancestors_overlap, overlap,
 }
 import ./scale { Count, Scale, is_measurable }
@@ -82,6 +82,10 @@ pub fn Layout.new(width: Int, height: Int, sequence: Span, ranges: [Range]) -> L
     every region in result.regions { has_its_share(region, ranges, result.scale) }
   }
 
+  claim if succeeds {
+    every small in result.small_ranges { stands_for_it(small, ranges, result.curve, result.scale) }
+  }
+
   curve = Curve.new(width, height)
   if not is_measurable(sequence) { fail BadSequence { sequence } }
   check_nesting(sequence, ranges)
@@ -92,7 +96,10 @@ pub fn Layout.new(width: Int, height: Int, sequence: Span, ranges: [Range]) -> L
   anchors = anchor_positions(sequence, ranges)
   for i, range in ranges {
     invariant every region in regions { region.range < i and has_its_share(region, ranges, scale) }
-    invariant every small in small_ranges { small.range < i }
+    invariant every small in small_ranges {
+      small.range < i and stands_for_it(small, ranges, curve, scale)
+    }
+
     invariant every done in 0..i {
       regions.count(region => region.range == done)
           == Int(fills_a_cell(ranges[done], sequence, width * height))
@@ -188,8 +195,16 @@ fn trace_region(curve: Curve, range: Int, steps: Span) -> Region {
 // For each range, the position whose cell would stand for it, which is its middle one. An empty
 // range has no position of its own, so it borrows the nearest one inside its parent.
 fn anchor_positions(sequence: Span, ranges: [Range]) -> List<Int> {
+  proved require are_nested(sequence, ranges) and 1 <= sequence.end - sequence.start < 1 << 63
+  claim never panics
+  claim result.size == ranges.size
+  claim every i, anchor in result { anchor == position_for(sequence, ranges, i) }
+
   var anchors = List<Int>()
-  for range in ranges {
+  for i, range in ranges {
+    invariant anchors.size == i
+    invariant every done, anchor in anchors { anchor == position_for(sequence, ranges, done) }
+
     middle = range.start + range.span().size() / 2
     anchor = match range.parent {
       none => min(middle, sequence.end - 1)

@@ -53,6 +53,16 @@ pub fn check_nesting(sequence: Span, ranges: [Range]) fails BadRange {
   }
 }
 
+// Whether a range is another's parent, or its parent's parent, and so on.
+pub spec fn is_ancestor(ranges: [Range], outer: Int, inner: Int) -> Bool {
+  decreases max(inner, 0)
+
+  0 <= inner < ranges.size
+    and ranges[inner].parent is some(parent)
+    and 0 <= parent < inner
+    and (parent == outer or is_ancestor(ranges, outer, parent))
+}
+
 // Whether two ranges have a position in common. An empty range has none.
 pub spec fn overlap(a: Range, b: Range) -> Bool { max(a.start, b.start) < min(a.end, b.end) }
 

@@ -13,6 +13,28 @@ spec fn has_its_share(region: Region, ranges: [Range], scale: Scale) -> Bool {
     and region.steps == scale.share_of(ranges[region.range].span())
 }
 
+// The position whose cell stands for a small range, as NOTES.md words it.
+spec fn position_for(sequence: Span, ranges: [Range], index: Int) -> Int {
+  require are_nested(sequence, ranges) and 0 <= index < ranges.size
+  decreases index
+  claim if sequence.start < sequence.end { sequence.start <= result < sequence.end }
+
+  Range { start, end, parent } = ranges[index]
+  if start < end { return (start + end).floor_div(2) }
+  match parent {
+    some(i) if ranges[i].start == ranges[i].end => position_for(sequence, ranges, i)
+    some(i) => if start == ranges[i].end { start - 1 } else { start }
+    none => if start == sequence.end { start - 1 } else { start }
+  }
+}
+
+spec fn stands_for_it(small: SmallRange, ranges: [Range], curve: Curve, scale: Scale) -> Bool {
+  0 <= small.range < ranges.size
+    and are_nested(scale.sequence, ranges)
+    and curve.cell_at(scale.steps_at(position_for(scale.sequence, ranges, small.range)).start)
+      == small.cell
+}
+
 // A region is a stretch of the path, so it's connected. It has less than one cell more or fewer
 // than its range's exact share.
 pub proof fn regions_are_true_to_size(width: Int, height: Int, sequence: Span, ranges: [Range]) {
@@ -156,5 +178,46 @@ pub proof fn a_selection_covers_its_cells(map: Layout, selected: Span, cell: Cel
   if start < end and map.curve.step_at(cell) is some(step) {
     scale.steps_and_positions_keep_one_order(map.scale, step, start)
     scale.steps_and_positions_keep_one_order(map.scale, step, end - 1)
+  }
+}
+
+proof fn ancestors_have_the_position(sequence: Span, ranges: [Range], outer: Int, inner: Int) {
+  require are_nested(sequence, ranges) and is_ancestor(ranges, outer, inner)
+  decreases inner
+  claim 0 <= outer < inner
+  claim ranges[outer].span().encloses(ranges[inner].span())
+  claim if ranges[outer].start < ranges[outer].end {
+    ranges[outer].start <= position_for(sequence, ranges, inner) < ranges[outer].end
+  }
+
+  if ranges[inner].parent is some(parent) and parent != outer {
+    ancestors_have_the_position(sequence, ranges, outer, parent)
+  }
+}
+
+// A small range has the cell of its middle position, and that's in all of its ancestors' regions.
+pub proof fn a_small_range_is_shown_in_its_ancestors(
+  width: Int,
+  height: Int,
+  sequence: Span,
+  ranges: [Range],
+  small: SmallRange,
+  region: Region,
+) {
+  claim if Layout.new(width, height, sequence, ranges) returns map and map.small_ranges.has(small) {
+    map.cell_of(position_for(sequence, ranges, small.range)) == small.cell
+      and if map.regions.has(region) and is_ancestor(ranges, region.range, small.range) {
+        map.curve.step_at(small.cell) is some(step) and region.steps.has(step)
+      }
+  }
+
+  if Layout.new(width, height, sequence, ranges) returns map
+      and map.small_ranges.has(small)
+      and map.regions.has(region)
+      and is_ancestor(ranges, region.range, small.range) {
+    position = position_for(sequence, ranges, small.range)
+    ancestors_have_the_position(sequence, ranges, region.range, small.range)
+    scale.aligned_spans_keep_their_positions(map.scale, ranges[region.range].span(), position)
+    curve.each_step_has_its_own_cell(map.curve, map.scale.steps_at(position).start)
   }
 }
