@@ -66,6 +66,7 @@ A lookup returns none for what's outside the grid or the sequence. Nothing is st
 - Every position has a cell, and every cell shows at least one position. `cell_of` gives the first cell that shows a position.
 - Each cell that shows a position is in every region whose range has that position.
 - A small range has the cell of its middle position, which is in the regions of all its ancestors.
+- `range_at` gives the innermost region that has a cell, and none only if no region has it.
 - `Layout.rects_of` covers each cell that shows any of the positions once, and no others.
 - `Curve.rects_of` covers each cell of a stretch once, and no others.
 
@@ -73,7 +74,6 @@ A lookup returns none for what's outside the grid or the sequence. Nothing is st
 These are tested on small and generated inputs, mostly against slow, cell-by-cell versions:
 - An outline is one loop around exactly its region, and a label is the largest rectangle inside it.
 - Valid input is laid out without a panic.
-- `range_at` finds the right range.
 - Regions are compact: the box around one is at most three times as long as any shape with that many cells would need. A square whose side is a power of two gets Hilbert's own curve.
 
 test/large.stet runs a million ranges, the largest grid, and ranges nested 100,000 deep.

@@ -7,12 +7,12 @@ import ./geometry { Cell, Point, Rect, Span, times_covered }
 import ./label { largest_rect }
 import ./mask { Mask }
 import ./outline { trace_outline }
-import ./owners { Holding, Owners }
+import ./owners { Holding, Owners, can_precede, form_a_tree, is_owner }
 import ./ranges {
   BadRange, Range, are_nested, are_siblings_apart, check_nesting, check_siblings, is_ancestor,
   only_ancestors_overlap, overlap,
 }
-import ./scale { Count, Scale, is_measurable }
+import ./scale { Count, Scale, is_measurable, shares_lie_as_their_spans_do }
 
 // The cells of one range, which include those of its children.
 pub data Region {
@@ -86,6 +86,11 @@ pub fn Layout.new(width: Int, height: Int, sequence: Span, ranges: [Range]) -> L
     every small in result.small_ranges { stands_for_it(small, ranges, result.curve, result.scale) }
   }
 
+  claim if succeeds {
+    are_in_order(result.regions)
+      and every step: Int { is_innermost(result.regions, step, result.owners.at(step)) }
+  }
+
   curve = Curve.new(width, height)
   if not is_measurable(sequence) { fail BadSequence { sequence } }
   check_nesting(sequence, ranges)
@@ -96,6 +101,7 @@ pub fn Layout.new(width: Int, height: Int, sequence: Span, ranges: [Range]) -> L
   anchors = anchor_positions(sequence, ranges)
   for i, range in ranges {
     invariant every region in regions { region.range < i and has_its_share(region, ranges, scale) }
+    invariant are_in_order(regions)
     invariant every small in small_ranges {
       small.range < i and stands_for_it(small, ranges, curve, scale)
     }
@@ -120,6 +126,7 @@ pub fn Layout.new(width: Int, height: Int, sequence: Span, ranges: [Range]) -> L
     steps: region.steps,
   })
 
+  proof regions_form_a_tree(regions, holdings, ranges, scale)
   Layout { curve, regions, small_ranges, scale, owners: Owners.new(holdings) }
 }
 

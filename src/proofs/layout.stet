@@ -13,6 +13,22 @@ spec fn has_its_share(region: Region, ranges: [Range], scale: Scale) -> Bool {
     and region.steps == scale.share_of(ranges[region.range].span())
 }
 
+spec fn are_in_order(regions: [Region]) -> Bool {
+  every j in 0..regions.size {
+    every i in 0..j { regions[i].range < regions[j].range }
+  }
+}
+
+// Parents come first, so of the regions that have a step, the last is the innermost.
+spec fn is_innermost(regions: [Region], step: Int, owner: Int?) -> Bool {
+  (every region in regions {
+    if region.steps.has(step) { owner is some(range) and region.range <= range }
+  })
+    and if owner is some(range) {
+      any region in regions { region.range == range and region.steps.has(step) }
+    }
+}
+
 // The position whose cell stands for a small range, as NOTES.md words it.
 spec fn position_for(sequence: Span, ranges: [Range], index: Int) -> Int {
   require are_nested(sequence, ranges) and 0 <= index < ranges.size
@@ -219,5 +235,73 @@ pub proof fn a_small_range_is_shown_in_its_ancestors(
     ancestors_have_the_position(sequence, ranges, region.range, small.range)
     scale.aligned_spans_keep_their_positions(map.scale, ranges[region.range].span(), position)
     curve.each_step_has_its_own_cell(map.curve, map.scale.steps_at(position).start)
+  }
+}
+
+// `range_at` gives the innermost region that has a cell, and none only if no region has it.
+pub proof fn a_cell_belongs_to_its_innermost_region(
+  width: Int,
+  height: Int,
+  sequence: Span,
+  ranges: [Range],
+  cell: Cell,
+) {
+  claim if Layout.new(width, height, sequence, ranges) returns map {
+    match map.curve.step_at(cell) {
+      some(step) => is_innermost(map.regions, step, map.range_at(cell))
+      none => map.range_at(cell) is none
+    }
+  }
+}
+
+proof fn regions_form_a_tree(
+  regions: [Region],
+  holdings: [Holding],
+  ranges: [Range],
+  scale: Scale,
+) {
+  require are_nested(scale.sequence, ranges) and are_siblings_apart(ranges)
+  require are_in_order(regions) and every region in regions { has_its_share(region, ranges, scale) }
+  require every i, range in ranges {
+    if fills_a_cell(range, scale.sequence, scale.step_count) {
+      regions.count(region => region.range == i) == 1
+    }
+  }
+
+  require holdings.size == regions.size and every i, holding in holdings {
+    holding.range == regions[i].range
+      and holding.steps == regions[i].steps
+      and holding.parent == ranges[holding.range].parent
+  }
+
+  claim form_a_tree(holdings)
+  claim every step: Int {
+    every owner: Int? {
+      is_owner(holdings, step, owner) == is_innermost(regions, step, owner)
+    }
+  }
+
+  prove every j in 0..holdings.size {
+    every i in 0..j { can_precede(holdings[i], holdings[j]) }
+  } by {
+    only_ancestors_overlap(scale.sequence, ranges, regions[i].range, regions[j].range)
+    shares_lie_as_their_spans_do(
+      scale,
+      ranges[regions[i].range].span(),
+      ranges[regions[j].range].span(),
+    )
+  }
+
+  prove every j in 0..holdings.size {
+    if holdings[j].parent is some(parent) {
+      any i in 0..j {
+        holdings[i].range == parent and holdings[i].steps.encloses(holdings[j].steps)
+      }
+    }
+  } by {
+    if holdings[j].parent is some(parent) {
+      shares_lie_as_their_spans_do(scale, ranges[parent].span(), ranges[regions[j].range].span())
+      prove fills_a_cell(ranges[parent], scale.sequence, scale.step_count)
+    }
   }
 }

@@ -70,3 +70,10 @@ pub proof fn steps_and_positions_keep_one_order(scale: Scale, step: Int, positio
     middle_is_in_order(scale.sequence.size(), scale.step_count, step, offset + 1)
   }
 }
+
+pub proof fn shares_lie_as_their_spans_do(scale: Scale, a: Span, b: Span) {
+  require scale.sequence.encloses(a) and scale.sequence.encloses(b)
+  claim if a.encloses(b) { scale.share_of(a).encloses(scale.share_of(b)) }
+  claim if a.end <= b.start { scale.share_of(a).end <= scale.share_of(b).start }
+  claim if b.end <= a.start { scale.share_of(b).end <= scale.share_of(a).start }
+}
