@@ -29,7 +29,7 @@ pub data Block { rect: Rect, heading: Heading, first_step: Int }
 // A block's parts, in the order that the path crosses them.
 data Split { first: Block, middle: Block?, last: Block }
 
-fn is_in_largest_grid(rect: Rect) -> Bool {
+pub fn is_in_largest_grid(rect: Rect) -> Bool {
   1 <= rect.width <= max_side
     and 0 <= rect.x <= max_side - rect.width
     and 1 <= rect.height <= max_side
@@ -213,6 +213,11 @@ pub spec fn Block.step_of(self, cell: Cell) -> Int {
 pub fn Block.add_rects(self, steps: Span, edit rects: List<Rect>) {
   decreases @rect.width + @rect.height
   claim terminates
+  claim never panics except ["deep recursion"]
+  claim if every rect in old rects { is_in_largest_grid(rect) } {
+    every rect in rects { is_in_largest_grid(rect) }
+  }
+
   claim every cell: Cell {
     times_covered(rects, cell)
       == times_covered(old rects, cell) + Int(@rect.has(cell) and steps.has(@step_of(cell)))

@@ -2,7 +2,7 @@
 
 part proofs/curve
 
-import ./block { Block, Heading, can_cross, is_long, max_side }
+import ./block { Block, Heading, can_cross, is_in_largest_grid, is_long, max_side }
 import ./geometry { Cell, Rect, Span, share_side, times_covered }
 
 // The path starts at the top left cell, and ends on the bottom or right border. Its steps are
@@ -96,6 +96,9 @@ pub fn Curve.step_at(self, cell: Cell) -> Int? {
 // Returns a few rectangles that hold exactly the cells of some steps, and don't overlap. Steps that
 // the path doesn't have add nothing.
 pub fn Curve.rects_of(self, steps: Span) -> List<Rect> {
+  claim terminates
+  claim never panics except ["deep recursion"]
+  claim every rect in result { is_in_largest_grid(rect) }
   claim every cell: Cell {
     times_covered(result, cell) == Int(@step_at(cell) is some(step) and steps.has(step))
   }
