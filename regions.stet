@@ -7,10 +7,11 @@ import ./src/curve
 import ./src/geometry
 import ./src/layout
 import ./src/ranges
+import ./src/region
 
 pub type Range = ranges.Range
 pub type Layout = layout.Layout
-pub type Region = layout.Region
+pub type Region = region.Region
 pub type SmallRange = layout.SmallRange
 pub type Curve = curve.Curve
 

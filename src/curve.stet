@@ -93,6 +93,11 @@ pub fn Curve.step_at(self, cell: Cell) -> Int? {
   if @tail is some(tail) and tail.rect.has(cell) { tail.step_at(cell) } else { none }
 }
 
+// Whether the path visits the cell (x, y) during some steps.
+pub spec fn Curve.covers(self, steps: Span, x: Int, y: Int) -> Bool {
+  0 <= x < @width and 0 <= y < @height and @step_at(Cell { x, y }) is some(step) and steps.has(step)
+}
+
 // Returns a few rectangles that hold exactly the cells of some steps, and don't overlap. Steps that
 // the path doesn't have add nothing.
 pub fn Curve.rects_of(self, steps: Span) -> List<Rect> {

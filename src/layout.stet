@@ -3,28 +3,14 @@
 part proofs/layout
 
 import ./curve { BadGrid, Curve }
-import ./geometry { Cell, Point, Rect, Span, times_covered }
-import ./label { largest_rect }
-import ./mask { Mask }
-import ./outline { trace_outline }
+import ./geometry { Cell, Rect, Span, times_covered }
 import ./owners { Holding, Owners, can_precede, form_a_tree, is_owner }
 import ./ranges {
   BadRange, Range, are_nested, are_siblings_apart, check_nesting, check_siblings, is_ancestor,
   only_ancestors_overlap, overlap,
 }
+import ./region { Region, is_drawn_right, trace_region }
 import ./scale { Count, Scale, is_measurable, shares_lie_as_their_spans_do }
-
-// The cells of one range, which include those of its children.
-pub data Region {
-  // The range's index in the caller's list.
-  range: Int,
-  // The stretch of the path that it covers. Its size is the number of cells.
-  steps: Span,
-  // Its corners, clockwise from the left end of its top edge. The last joins up with the first.
-  outline: List<Point>,
-  // The largest rectangle inside it.
-  label: Rect,
-}
 
 // A range that's shorter than one cell's share of the sequence, and the cell that stands for it.
 pub data SmallRange { range: Int, cell: Cell }
@@ -91,6 +77,10 @@ pub fn Layout.new(width: Int, height: Int, sequence: Span, ranges: [Range]) -> L
       and every step: Int { is_innermost(result.regions, step, result.owners.at(step)) }
   }
 
+  claim if succeeds {
+    every region in result.regions { is_drawn_right(result.curve, region) }
+  }
+
   curve = Curve.new(width, height)
   if not is_measurable(sequence) { fail BadSequence { sequence } }
   check_nesting(sequence, ranges)
@@ -101,7 +91,7 @@ pub fn Layout.new(width: Int, height: Int, sequence: Span, ranges: [Range]) -> L
   anchors = anchor_positions(sequence, ranges)
   for i, range in ranges {
     invariant every region in regions { region.range < i and has_its_share(region, ranges, scale) }
-    invariant are_in_order(regions)
+    invariant are_in_order(regions) and every region in regions { is_drawn_right(curve, region) }
     invariant every small in small_ranges {
       small.range < i and stands_for_it(small, ranges, curve, scale)
     }
@@ -190,13 +180,6 @@ fn aligned_scale(sequence: Span, step_count: Count, ranges: [Range]) -> Scale {
   }
 
   scale
-}
-
-fn trace_region(curve: Curve, range: Int, steps: Span) -> Region {
-  claim result.range == range and result.steps == steps
-
-  mask = Mask.new(curve.rects_of(steps))
-  Region { range, steps, outline: trace_outline(mask), label: largest_rect(mask) }
 }
 
 // For each range, the position whose cell would stand for it, which is its middle one. An empty
