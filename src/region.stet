@@ -1,12 +1,15 @@
 // Turns a stretch of the path into an outline and a label.
 
-part proofs/region
+part proofs/region, proofs/winding
 
-import ./curve { Curve, each_step_has_its_own_cell }
-import ./geometry { Cell, Point, Rect, Span }
+import ./curve {
+  Curve, both_ends_are_on_the_border, each_cell_is_visited, each_step_crosses_a_side,
+  each_step_has_its_own_cell,
+}
+import ./geometry { Cell, Point, Rect, Span, winding }
 import ./label { beats, fits, largest_rect }
 import ./mask { Mask }
-import ./outline { trace_outline }
+import ./outline { always_turns, follows_border, is_edge, is_top_left, trace_outline }
 
 // The cells of one range, which include those of its children.
 pub data Region {
@@ -23,7 +26,19 @@ pub data Region {
 pub spec fn is_drawn_right(curve: Curve, region: Region) -> Bool {
   opaque
 
-  is_best_label(curve, region.steps, region.label)
+  is_outline(curve, region.steps, region.outline)
+    and is_best_label(curve, region.steps, region.label)
+}
+
+// An outline goes once clockwise around each of the region's cells, and around no other.
+spec fn is_outline(curve: Curve, steps: Span, corners: [Point]) -> Bool {
+  if corners.is_empty() { return false }
+  ring = corners + [corners[0]]
+  (every i in 1..ring.size { (ring[i - 1].x == ring[i].x) != (ring[i - 1].y == ring[i].y) })
+    and always_turns(ring)
+    and every cell: Cell {
+      winding(ring, cell.x, cell.y) == Int(curve.covers(steps, cell.x, cell.y))
+    }
 }
 
 // A label is inside its region, and no other rectangle that's inside beats it.
@@ -49,7 +64,9 @@ pub fn trace_region(curve: Curve, range: Int, steps: Span) -> Region {
     the_same_rects_fit(mask, curve, steps, rect)
   }
 
-  Region { range, steps, outline: trace_outline(mask), label: largest_rect(mask) }
+  outline = trace_outline(mask)
+  proof the_border_is_one_loop(mask, curve, steps, outline)
+  Region { range, steps, outline, label: largest_rect(mask) }
 }
 
 fn mask_of(curve: Curve, steps: Span) -> Mask {
