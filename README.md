@@ -62,7 +62,7 @@ A lookup returns none for what's outside the grid or the sequence. Nothing is st
 - Each range is listed exactly once. It has a region if it's at least one cell's share of the sequence, and is a small range otherwise.
 - A region's steps are one unbroken stretch of the path, so its cells are connected. Their number is less than one away from the range's exact share.
 - A region's steps are inside its parent's, and siblings share none.
-- An outline goes once clockwise around each of its region's cells, and around no other. Its lines run across and up or down by turns.
+- An outline goes once clockwise around each of its region's cells, and around no other. It starts at their top left, its lines run across and up or down by turns, and it never touches itself.
 - A label is inside its region, and no larger rectangle is. Ties are settled as NOTES.md says.
 - `Layout.new` refuses input exactly when the table above says so.
 - Every position has a cell, and every cell shows at least one position. `cell_of` gives the first cell that shows a position.
@@ -74,7 +74,6 @@ A lookup returns none for what's outside the grid or the sequence. Nothing is st
 
 ## What's only tested
 These are tested on small and generated inputs, mostly against slow, cell-by-cell versions:
-- An outline never touches itself.
 - Valid input is laid out without a panic.
 - Regions are compact: the box around one is at most three times as long as any shape with that many cells would need. A square whose side is a power of two gets Hilbert's own curve.
 

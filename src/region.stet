@@ -1,6 +1,6 @@
 // Turns a stretch of the path into an outline and a label.
 
-part proofs/region, proofs/winding
+part proofs/region, proofs/winding, proofs/touching
 
 import ./curve {
   Curve, both_ends_are_on_the_border, each_cell_is_visited, each_step_crosses_a_side,
@@ -30,15 +30,41 @@ pub spec fn is_drawn_right(curve: Curve, region: Region) -> Bool {
     and is_best_label(curve, region.steps, region.label)
 }
 
-// An outline goes once clockwise around each of the region's cells, and around no other.
+// An outline goes once clockwise around each of the region's cells, and around no other. It starts
+// at the top left corner of the first of them in reading order.
 spec fn is_outline(curve: Curve, steps: Span, corners: [Point]) -> Bool {
   if corners.is_empty() { return false }
   ring = corners + [corners[0]]
   (every i in 1..ring.size { (ring[i - 1].x == ring[i].x) != (ring[i - 1].y == ring[i].y) })
     and always_turns(ring)
+    and never_touches_itself(ring)
+    and is_first_cell(curve, steps, corners[0].x, corners[0].y)
     and every cell: Cell {
       winding(ring, cell.x, cell.y) == Int(curve.covers(steps, cell.x, cell.y))
     }
+}
+
+spec fn is_first_cell(curve: Curve, steps: Span, x: Int, y: Int) -> Bool {
+  curve.covers(steps, x, y) and every cell: Cell {
+    if curve.covers(steps, cell.x, cell.y) { y < cell.y or (y == cell.y and x <= cell.x) }
+  }
+}
+
+// No point is on two of a ring's lines. A corner counts as being on the one that leaves it.
+spec fn never_touches_itself(ring: [Point]) -> Bool {
+  every point: Point {
+    every j in 1..ring.size {
+      every i in 1..j {
+        not (is_on_line(point, ring[i - 1], ring[i]) and is_on_line(point, ring[j - 1], ring[j]))
+      }
+    }
+  }
+}
+
+spec fn is_on_line(point: Point, from: Point, to: Point) -> Bool {
+  min(from.x, to.x) <= point.x <= max(from.x, to.x)
+    and min(from.y, to.y) <= point.y <= max(from.y, to.y)
+    and point != to
 }
 
 // A label is inside its region, and no other rectangle that's inside beats it.

@@ -257,6 +257,8 @@ proof fn the_border_is_one_loop(mask: Mask, curve: Curve, steps: Span, corners: 
   claim is_outline(curve, steps, corners)
 
   count_the_turns(mask, curve, steps, ring, corners[0])
+  the_ring_never_touches_itself(mask, curve, steps, ring)
+  agree_at(mask, curve, steps, corners[0].x, corners[0].y)
   prove every cell: Cell {
     winding(ring, cell.x, cell.y) == Int(curve.covers(steps, cell.x, cell.y))
   } by {
