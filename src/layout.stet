@@ -47,6 +47,8 @@ spec fn can_lay_out(width: Int, height: Int, sequence: Span, ranges: [Range]) ->
 // size of the grid or the sequence.
 pub fn Layout.new(width: Int, height: Int, sequence: Span, ranges: [Range]) -> Layout
     fails BadGrid | BadSequence | BadRange {
+  claim never panics except ["deep recursion"]
+  claim terminates
   claim succeeds == can_lay_out(width, height, sequence, ranges)
   claim if succeeds { result.scale.sequence == sequence }
 
@@ -124,6 +126,7 @@ pub fn Layout.new(width: Int, height: Int, sequence: Span, ranges: [Range]) -> L
 // more cells than the sequence has positions, this is the first of the position's cells.
 pub fn Layout.cell_of(self, position: Int) -> Cell? {
   claim never panics
+  claim terminates
   claim (result is not none) == @scale.sequence.has(position)
 
   if @scale.sequence.has(position) { first_cell_of(@curve, @scale, position) } else { none }
@@ -133,6 +136,7 @@ pub fn Layout.cell_of(self, position: Int) -> Cell? {
 // grid.
 pub fn Layout.positions_at(self, cell: Cell) -> Span? {
   claim never panics
+  claim terminates
   claim (result is not none) == (0 <= cell.x < @curve.width and 0 <= cell.y < @curve.height)
   claim if result is some(shown) { shown.start < shown.end and @scale.sequence.encloses(shown) }
 
@@ -142,6 +146,9 @@ pub fn Layout.positions_at(self, cell: Cell) -> Span? {
 // Returns a few rectangles that hold exactly the cells that show any of some positions, as for
 // highlighting a selection. Positions outside the sequence have no cells.
 pub fn Layout.rects_of(self, positions: Span) -> List<Rect> {
+  claim never panics except ["deep recursion"]
+  claim terminates
+
   start = max(positions.start, @scale.sequence.start)
   end = min(positions.end, @scale.sequence.end)
   if start >= end { return [] }
@@ -149,7 +156,12 @@ pub fn Layout.rects_of(self, positions: Span) -> List<Rect> {
 }
 
 // Returns the index of the innermost range whose region has a cell, or none if no region has it.
-pub fn Layout.range_at(self, cell: Cell) -> Int? { @owners.at(try @curve.step_at(cell)) }
+pub fn Layout.range_at(self, cell: Cell) -> Int? {
+  claim never panics
+  claim terminates
+
+  @owners.at(try @curve.step_at(cell))
+}
 
 // A scale that shows each range's positions in its own steps, if it's long enough to have any.
 fn aligned_scale(sequence: Span, step_count: Count, ranges: [Range]) -> Scale {

@@ -82,6 +82,8 @@ spec fn is_inside(curve: Curve, steps: Span, rect: Rect) -> Bool {
 
 pub fn trace_region(curve: Curve, range: Int, steps: Span) -> Region {
   proved require 0 <= steps.start < steps.end <= curve.width * curve.height
+  claim never panics except ["deep recursion"]
+  claim terminates
   claim result.range == range and result.steps == steps
   claim is_drawn_right(curve, result)
 
