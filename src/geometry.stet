@@ -12,6 +12,8 @@ pub data Rect { x: Int, y: Int, width: Int, height: Int }
 pub fn Rect.area(self) -> Int { @width * @height }
 
 pub fn Rect.has(self, cell: Cell) -> Bool {
+  claim result == (0 <= cell.x - @x < @width and 0 <= cell.y - @y < @height)
+
   @x <= cell.x < @x + @width and @y <= cell.y < @y + @height
 }
 
@@ -24,12 +26,29 @@ pub spec fn share_side(a: Cell, b: Cell) -> Bool {
 // steps of the path.
 pub data Span { start: Int, end: Int }
 
-pub fn Span.size(self) -> Int { @end - @start }
+// Other claims are stated with `size`, `has` and `encloses`, and with Rect's `has`. So a slip in
+// one would change the code and those claims together, if it didn't have a claim of its own.
+pub fn Span.size(self) -> Int {
+  claim @start + result == @end
 
-pub fn Span.has(self, number: Int) -> Bool { @start <= number < @end }
+  @end - @start
+}
+
+pub fn Span.has(self, number: Int) -> Bool {
+  claim result == (number >= @start and number + 1 <= @end)
+
+  @start <= number < @end
+}
 
 // Whether another span is inside this one, and doesn't run backward.
-pub fn Span.encloses(self, inner: Span) -> Bool { @start <= inner.start <= inner.end <= @end }
+pub fn Span.encloses(self, inner: Span) -> Bool {
+  claim result
+    == (max(@start, inner.start) == inner.start
+      and min(@end, inner.end) == inner.end
+      and inner.end - inner.start >= 0)
+
+  @start <= inner.start <= inner.end <= @end
+}
 
 pub spec fn times_covered(rects: [Rect], cell: Cell) -> Int {
   rects.count(

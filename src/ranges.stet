@@ -8,7 +8,11 @@ import ./geometry { Span }
 // caller's list, and `parent` is the index of an earlier range that encloses it.
 pub data Range { start: Int, end: Int, parent: Int? = none }
 
-pub fn Range.span(self) -> Span { Span { start: @start, end: @end } }
+pub fn Range.span(self) -> Span {
+  claim result.start == @start and result.end == @end
+
+  Span { start: @start, end: @end }
+}
 
 // Each case holds the index of the range that's at fault, or of both.
 pub type BadRange =
