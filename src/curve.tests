@@ -1,4 +1,5 @@
 import random
+import ./plain { any_curve, any_stretch }
 
 fn path(width: Int, height: Int) -> List<Cell> {
   curve = Curve.new(width, height)
@@ -115,6 +116,29 @@ test "a stretch is at most three times as long as its cells have to be" (
     cells = 1 + rng.below(min(width * height - start, 1 << rng.below(24)))
     expect extent(curve, Span { start, end: start + cells }) <= 3 * least_extent(curve, cells)
   }
+}
+
+test "that bound holds in grids of any size" (seed: u64) {
+  var rng = random.new(seed)
+  curve = any_curve(edit rng)
+  for _ in 0..20 {
+    steps = any_stretch(edit rng, curve)
+    expect extent(curve, steps) <= 3 * least_extent(curve, steps.size())
+  }
+}
+
+// A search for the least compact stretches found these, in grids that are just over 3 to 2 or 8 to
+// 3. Each is more than 2.8 times as long as it has to be.
+test "it holds for the worst stretches that are known" {
+  (width, height, start, end) = each(
+    (2858, 1905, 5_090_405, 5_118_966),
+    (7606, 2855, 9_954_390, 11_765_507),
+    (140_426, 93_616, 12_290_262_407, 12_358_737_873),
+    (1_890_913_736, 1_260_609_156, 2_374_003_855_743_883_729, 2_374_779_800_835_646_307),
+  )
+
+  curve = Curve.new(width, height)
+  expect extent(curve, Span { start, end }) <= 3 * least_extent(curve, end - start)
 }
 
 test "the end of a long grid is compact too, where its tail turns" {
