@@ -64,6 +64,7 @@ A lookup returns none for what's outside the grid or the sequence. Nothing is st
 - A region's steps are inside its parent's, and siblings share none.
 - An outline goes once clockwise around each of its region's cells, and around no other. It starts at their top left, its lines run across and up or down by turns, and it never touches itself.
 - A label is inside its region, and no larger rectangle is. Ties are settled as NOTES.md says.
+- Regions are compact on every grid: the box around one is at most four times as long as any shape with that many cells would need there.
 - `Layout.new` refuses input exactly when the table above says so. It and every lookup come to an end, without a panic.
 - Every position has a cell, and every cell shows at least one position. `cell_of` gives the first cell that shows a position.
 - Each cell that shows a position is in every region whose range has that position.
@@ -74,6 +75,6 @@ A lookup returns none for what's outside the grid or the sequence. Nothing is st
 
 ## What's only tested
 These are tested on small and generated inputs, mostly against slow, cell-by-cell versions:
-- Regions are compact: the box around one is at most three times as long as any shape with that many cells would need. A square whose side is a power of two gets Hilbert's own curve.
+- In practice the box around a region is at most three times as long as it has to be. A square whose side is a power of two gets Hilbert's own curve.
 
 test/large.stet runs a million ranges, the largest grid, and ranges nested 100,000 deep.

@@ -5,7 +5,7 @@
 // The splits are those of Jakub Červený's generalized Hilbert curve. That curve takes a diagonal
 // step in some rectangles, which `can_cross` rules out here.
 
-part proofs/block
+part proofs/block, proofs/compact
 
 import ./geometry { Cell, Rect, Span, share_side, times_covered }
 

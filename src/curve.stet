@@ -10,6 +10,8 @@ import ./geometry { Cell, Rect, Span, share_side, times_covered }
 pub type Curve { pub readonly width: Int, pub readonly height: Int, body: Block, tail: Block? }
   claim 1 <= @width <= max_side and 1 <= @height <= max_side
   claim fill_grid(@body, @tail, @width, @height)
+  claim @body.is_well_shaped(min(@width, @height))
+  claim if @tail is some(tail) { tail.is_well_shaped(min(@width, @height)) }
 
 pub data BadGrid { width: Int, height: Int }
 

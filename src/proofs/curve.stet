@@ -64,3 +64,26 @@ pub proof fn both_ends_are_on_the_border(curve: Curve) {
   block.ends_are_corners(curve.body)
   if curve.tail is some(tail) { block.ends_are_corners(tail) }
 }
+
+// Regions are compact. If a stretch's cells could be packed into a box with some side, no two of
+// them are as much as four times that apart, across or down.
+pub proof fn every_stretch_is_compact(curve: Curve, steps: Span, side: Int, first: Int, last: Int) {
+  require 0 <= steps.start <= first <= last < steps.end <= curve.width * curve.height
+  require side >= 1 and steps.end - steps.start <= min(side, curve.width) * min(side, curve.height)
+  claim curve.cell_at(first) is some(a)
+    and curve.cell_at(last) is some(b)
+    and -4 * side < a.x - b.x < 4 * side
+    and -4 * side < a.y - b.y < 4 * side
+
+  narrow = min(curve.width, curve.height)
+  prove block.could_fit(last - first + 1, side, narrow)
+  if curve.body.has_step(last) {
+    block.stretches_are_compact(curve.body, first, last, side, narrow)
+  } else if curve.tail is some(tail) {
+    if tail.has_step(first) {
+      block.stretches_are_compact(tail, first, last, side, narrow)
+    } else {
+      block.stretches_across_a_join(curve.body, tail, first, last, side, narrow)
+    }
+  }
+}
