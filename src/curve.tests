@@ -58,6 +58,16 @@ test "that holds in grids of any size" (width: Side, height: Side, pick: u64) {
   if curve.cell_at(step + 1) is some(next) { expect distance(cell, next) == 1 }
 }
 
+test "the path ends at the other end of the long side, wherever it can" (
+  width: Side,
+  height: Side,
+) {
+  end = Curve.new(width, height).cell_at(width * height - 1) else panic("a step has no cell")
+  far_end = if width >= height { Cell { x: width - 1, y: 0 } } else { Cell { x: 0, y: height - 1 } }
+  can_get_there = max(width, height) % 2 == 0 or min(width, height) % 2 == 1
+  expect (end == far_end) == can_get_there
+}
+
 test "there's nothing beyond the path or the grid" {
   curve = Curve.new(7, 2)
   expect curve.cell_at(each(-1, 14, Int.min_value(), Int.max_value())) is none
