@@ -50,13 +50,11 @@ pub fn largest_rect(mask: Mask) -> Rect {
   var heights = List.filled(mask.columns() + 1, 0)
   for row in 0..mask.rows() {
     invariant open.is_empty() and is_best_above(mask, best, mask.ys[row])
-    invariant heights.size == mask.xs.size
     invariant every column, height in heights { is_height(mask, column, mask.ys[row], height) }
 
     (top, bottom) = (mask.ys[row], mask.ys[row + 1])
     for column, x in mask.xs {
       invariant is_swept(mask, row, column, open, best)
-      invariant heights.size == mask.xs.size
       invariant every i, height in heights {
         is_height(mask, i, if i < column { bottom } else { top }, height)
       }
@@ -88,9 +86,6 @@ fn close_down_to(height: Int, x: Int, bottom: Int, edit open: List<Open>, edit b
 
   var left = x
   while open.last() is some(tallest) and tallest.height >= height {
-    invariant open.size <= old open.size and open == (old open)[..open.size]
-    invariant is_in_range(best)
-    invariant are_closed(old open, open.size, height, x, bottom, old best, left, best)
     decreases open.size
 
     rect = tallest.ended_at(x, bottom)

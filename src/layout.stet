@@ -175,13 +175,6 @@ fn aligned_scale(sequence: Span, step_count: Count, ranges: [Range]) -> Scale {
 
   var scale = Scale.new(sequence, step_count)
   for i, range in ranges {
-    invariant scale.sequence == sequence and scale.step_count == step_count
-    invariant every done in 0..i {
-      if fills_a_cell(ranges[done], sequence, step_count) {
-        scale.is_aligned_to(ranges[done].span())
-      }
-    }
-
     prove every done in 0..i {
       if overlap(ranges[done], range) { ranges[done].span().encloses(range.span()) }
     } by {
@@ -203,10 +196,7 @@ fn anchor_positions(sequence: Span, ranges: [Range]) -> List<Int> {
   claim every i, anchor in result { anchor == position_for(sequence, ranges, i) }
 
   var anchors = List<Int>()
-  for i, range in ranges {
-    invariant anchors.size == i
-    invariant every done, anchor in anchors { anchor == position_for(sequence, ranges, done) }
-
+  for range in ranges {
     middle = range.start + range.span().size() / 2
     anchor = match range.parent {
       none => min(middle, sequence.end - 1)

@@ -45,12 +45,7 @@ pub fn Mask.new(rects: [Rect]) -> Mask {
   proof lines_are_few(ys)
   columns = xs.size - 1
   var filled = List.filled(columns * (ys.size - 1), false)
-  for i, rect in rects {
-    invariant filled.size == columns * (ys.size - 1)
-    invariant shows(filled, xs, ys, rects[..i])
-
-    fill_in(edit filled, xs, ys, rect)
-  }
+  for rect in rects { fill_in(edit filled, xs, ys, rect) }
 
   proof top_row_is_used(filled, xs, ys, rects)
   mask = Mask { xs, ys, filled }
@@ -80,7 +75,6 @@ fn fill_in(edit filled: List<Bool>, xs: [Int], ys: [Int], rect: Rect) {
   (left, right) = (line_index(xs, rect.x), line_index(xs, rect.x + rect.width))
   (top, bottom) = (line_index(ys, rect.y), line_index(ys, rect.y + rect.height))
   for row in top..bottom {
-    invariant filled.size == old filled.size
     invariant every r in 0..ys.size - 1 {
       every c in 0..columns {
         patch(filled, columns, c, r)

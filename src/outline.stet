@@ -55,16 +55,15 @@ pub fn trace_outline(mask: Mask) -> List<Point> {
   var corners: List<Point> = [Point { x: mask.xs[first_column], y: mask.ys[0] }]
   var column = first_column + 1, row = 0, direction = Direction.east
   spec var moves = [Move { column: first_column, row: 0, direction: :east }][..]
-  proof the_walk_starts_well(mask, first_column)
   while (column, row) != (first_column, 0) {
     invariant is_walk(mask, moves)
       and moves[0] == Move { column: first_column, row: 0, direction: :east }
-    invariant moves[moves.size - 1]
-      == Move { column: column - direction.dx, row: row - direction.dy, direction }
     invariant 0 <= column < mask.xs.size and 0 <= row < mask.ys.size
     invariant corners.size >= 1
       and corners[0] == crossing(mask, first_column, 0)
       and not corners[1..].has(corners[0])
+
+    // What's been traced so far runs along the border, and turns at each corner.
     invariant leads_to(mask, corners, crossing(mask, column, row), direction)
     decreases 4 * mask.xs.size * mask.ys.size - moves.size
 

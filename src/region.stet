@@ -88,10 +88,6 @@ pub fn trace_region(curve: Curve, range: Int, steps: Span) -> Region {
   claim is_drawn_right(curve, result)
 
   mask = mask_of(curve, steps)
-  prove every rect: Rect { fits(mask, rect) == is_inside(curve, steps, rect) } by {
-    the_same_rects_fit(mask, curve, steps, rect)
-  }
-
   outline = trace_outline(mask)
   proof the_border_is_one_loop(mask, curve, steps, outline)
   Region { range, steps, outline, label: largest_rect(mask) }

@@ -57,13 +57,14 @@ proof fn parts_are_large(block: Block, narrow: Int) {
     half = even_half(length)
     prove split.first.rect.area() == half * breadth
       and split.last.rect.area() == (length - half) * breadth
+
+    // Either half will do.
     halves_are_large(length, breadth, half, narrow)
     halves_are_large(length, breadth, length - half, narrow)
   } else {
     (half, depth) = (length / 2, even_half(breadth))
     prove split.first.rect.area() == half * depth
       and split.last.rect.area() == (length - half) * depth
-    prove split.middle is some(middle) and middle.rect.area() == length * (breadth - depth)
     thirds_are_large(length, breadth)
   }
 }
@@ -73,8 +74,6 @@ proof fn halves_are_large(length: Int, breadth: Int, half: Int, narrow: Int) {
   require length <= 4 * breadth or 1 <= narrow <= breadth
   require length < 4 * breadth or length <= 2 * half or narrow <= breadth
   claim can_reach(length, half * breadth + 1, narrow)
-
-  if 1 <= narrow <= breadth { prove length * narrow <= 3 * half * breadth }
 }
 
 proof fn thirds_are_large(length: Int, breadth: Int) {
@@ -147,10 +146,8 @@ proof fn a_bound_on_the_reach(distance: Int, cells: Int, side: Int, narrow: Int)
     and could_fit(cells, side, narrow)
   claim (distance - side) * min(side, narrow) <= 2 * cells
 
-  if distance * distance <= 8 * cells and distance > side {
-    prove (distance - 2 * side) * (distance - 2 * side) >= 0
-    prove (distance - side) * side <= 2 * cells
-  }
+  // The line is a tangent to the square root, which it meets at twice the side.
+  prove (distance - 2 * side) * (distance - 2 * side) >= 0
 }
 
 pub proof fn stretches_across_a_join(
@@ -183,9 +180,7 @@ pub proof fn stretches_are_compact(block: Block, first: Int, last: Int, side: In
   spec (distance, cells) = (extent(block.visits(first), block.visits(last)), last - first + 1)
   claim distance <= 4 * side
 
-  if block.breadth() == 1 {
-    prove distance == cells
-  } else {
+  if block.breadth() > 1 {
     split = block.split()
     (early, late) = (split.part_with_step(first), split.part_with_step(last))
     parts_are_well_shaped(block, narrow)
@@ -194,9 +189,9 @@ pub proof fn stretches_are_compact(block: Block, first: Int, last: Int, side: In
     } else if early.leads_to(late) {
       stretches_across_a_join(early, late, first, last, side, narrow)
     } else if split.middle is some(middle) {
+      // The stretch has all of the middle part.
       parts_are_large(block, narrow)
       more_cells_reach_further(distance, block.longer_side(), middle.rect.area() + 1, cells, narrow)
-      a_bound_on_the_reach(distance, cells, side, narrow)
     }
   }
 }

@@ -76,7 +76,6 @@ pub proof fn every_stretch_is_compact(curve: Curve, steps: Span, side: Int, firs
     and -4 * side < a.y - b.y < 4 * side
 
   narrow = min(curve.width, curve.height)
-  prove block.could_fit(last - first + 1, side, narrow)
   if curve.body.has_step(last) {
     block.stretches_are_compact(curve.body, first, last, side, narrow)
   } else if curve.tail is some(tail) {

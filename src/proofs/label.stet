@@ -25,8 +25,6 @@ proof fn a_column_grows_or_ends(mask: Mask, column: Int, row: Int, height: Int) 
     bottom,
     if mask.is_filled(column, row) { height + bottom - top } else { 0 },
   )
-
-  prove every y in top..bottom { band_of(mask.ys, y) == row }
 }
 
 // The best is a real answer unless it's still empty, and no rectangle above the line beats it.
@@ -116,9 +114,6 @@ proof fn sweep_one_column(
     mask.is_filled(column, band_of(mask.ys, bottom - 1)) and x < next_x
   }
 
-  prove every at in x..next_x { band_of(mask.xs, at) == column }
-  prove is_full(mask, x, next_x, bottom - height, bottom)
-  prove is_full(mask, left, next_x, bottom - height, bottom)
   prove every each in now_open {
     is_full(mask, each.left, next_x, bottom - each.height, bottom)
   }
@@ -135,12 +130,11 @@ proof fn sweep_one_column(
       if other.x + other.width > x {
         a_rect_is_under_its_columns(mask, row, column, height, other)
       } else {
+        // It ends here, so an open rectangle that encloses it is at least as good.
         prove every each in open {
           if each.left <= other.x and bottom - each.height <= other.y {
             not beats(other, each.ended_at(x, bottom))
           }
-        } by {
-          a_part_never_beats_the_whole(other, each.ended_at(x, bottom))
         }
       }
     }
@@ -160,13 +154,6 @@ proof fn a_rect_is_under_its_columns(mask: Mask, row: Int, column: Int, height: 
   y = min(mask.ys[row + 1] - height - 1, rect.y + rect.height - 1)
   prove band_of(mask.xs, x) == column
   prove band_of(mask.ys, y) == band_of(mask.ys, mask.ys[row + 1] - height - 1)
-  prove not mask.has(x, y)
-}
-
-proof fn a_part_never_beats_the_whole(inner: Rect, outer: Rect) {
-  require outer.x <= inner.x < inner.x + inner.width <= outer.x + outer.width
-  require outer.y <= inner.y < inner.y + inner.height <= outer.y + outer.height
-  claim not beats(inner, outer)
 }
 
 // Whatever fits is between the mask's first and last lines.
@@ -174,8 +161,6 @@ proof fn fitting_rects_are_inside(mask: Mask, rect: Rect) {
   require fits(mask, rect)
   claim mask.xs[0] <= rect.x < mask.xs[mask.xs.size - 1]
   claim mask.ys[0] < rect.y + rect.height <= mask.ys[mask.ys.size - 1]
-
-  prove mask.has(rect.x, rect.y + rect.height - 1)
 }
 
 proof fn nothing_fits_outside(mask: Mask) {
@@ -194,6 +179,5 @@ proof fn the_last_row_settles_it(mask: Mask, best: Rect) {
   claim fits(mask, best)
 
   column = mask.first_filled_column()
-  prove band_of(mask.xs, mask.xs[column]) == column and band_of(mask.ys, mask.ys[0]) == 0
   prove fits(mask, Rect { x: mask.xs[column], y: mask.ys[0], width: 1, height: 1 })
 }

@@ -29,10 +29,6 @@ proof fn top_row_is_used(filled: [Bool], xs: [Int], ys: [Int], rects: [Rect]) {
   require shows(filled, xs, ys, rects) and filled.size == (xs.size - 1) * (ys.size - 1)
   require any rect in rects { ys[0] == rect.y or ys[0] == rect.y + rect.height }
   claim any column in 0..xs.size - 1 { filled[column] }
-
-  if rects.first_where(rect => rect.y == ys[0]) is some(highest) {
-    prove patch(filled, xs.size - 1, band_of(xs, highest.x), 0)
-  }
 }
 
 proof fn lines_are_few(lines: [Int]) {
@@ -53,9 +49,5 @@ proof fn patches_are_whole(mask: Mask, rects: [Rect], cell: Cell) {
     prove every rect in rects {
       rect.has(cell) == rect.has(Cell { x: mask.xs[column], y: mask.ys[row] })
     }
-
-    prove mask.has(cell.x, cell.y) == patch(mask.filled, mask.xs.size - 1, column, row)
-  } else {
-    prove every rect in rects { not rect.has(cell) }
   }
 }

@@ -40,6 +40,7 @@ proof fn the_walk_goes_on(mask: Mask, moves: [Move], move: Move) {
   claim move.is_on_border(mask) and is_walk(mask, moves + [move])
   claim moves.size < 4 * mask.xs.size * mask.ys.size
 
+  // If this move had been made already, so would the one before it.
   prove every i in 1..moves.size { moves[i] != move } by {
     if moves[i] == move {
       only_one_move_leads_to(mask, move, moves[i - 1], moves[moves.size - 1])
@@ -62,10 +63,6 @@ proof fn moves_are_few(mask: Mask, moves: [Move]) {
   claim moves.size <= 4 * mask.xs.size * mask.ys.size
 
   columns = mask.xs.size
-  prove every j in 0..moves.size {
-    every i in 0..j { moves[i].number(columns) != moves[j].number(columns) }
-  }
-
   pigeonhole_in_range(moves, move => move.number(columns), 0, 4 * columns * mask.ys.size)
 }
 
@@ -95,26 +92,9 @@ proof fn a_move_is_an_edge(mask: Mask, move: Move) {
   claim heads(crossing(mask, move.column, move.row), crossing(mask, column, row), move.direction)
   claim is_edge(mask, crossing(mask, move.column, move.row), crossing(mask, column, row))
 
-  prove 0 <= column < mask.xs.size and 0 <= row < mask.ys.size
   (from, to) = (crossing(mask, move.column, move.row), crossing(mask, column, row))
   prove band_of(mask.xs, from.x) == move.column and band_of(mask.xs, from.x - 1) == move.column - 1
   prove band_of(mask.ys, from.y) == move.row and band_of(mask.ys, from.y - 1) == move.row - 1
-  prove every x in min(from.x, to.x)..max(from.x, to.x) {
-    band_of(mask.xs, x) == min(column, move.column)
-  }
-
-  prove every y in min(from.y, to.y)..max(from.y, to.y) {
-    band_of(mask.ys, y) == min(row, move.row)
-  }
-}
-
-proof fn the_walk_starts_well(mask: Mask, column: Int) {
-  require column == mask.first_filled_column()
-  claim is_top_left(mask, crossing(mask, column, 0))
-  claim is_walk(mask, [Move { column, row: 0, direction: :east }])
-  claim leads_to(mask, [crossing(mask, column, 0)], crossing(mask, column + 1, 0), :east)
-
-  a_move_is_an_edge(mask, Move { column, row: 0, direction: :east })
 }
 
 proof fn a_move_extends_the_outline(
@@ -137,8 +117,4 @@ proof fn a_move_extends_the_outline(
   )
 
   a_move_is_an_edge(mask, move)
-  prove is_edge(mask, corners[corners.size - 1], turn)
-  prove if move.direction == direction {
-    is_edge(mask, corners[corners.size - 1], crossing(mask, column, row))
-  }
 }

@@ -37,12 +37,4 @@ spec fn are_runs_of(holdings: [Holding], runs: [Run]) -> Bool {
 proof fn runs_reach_every_step(holdings: [Holding], owners: Owners, step: Int) {
   require are_runs_of(holdings, owners.runs)
   claim is_owner(holdings, step, owners.at(step))
-
-  prove owners.runs.is_partitioned(run => run.first_step <= step)
-
-  started = owners.runs.partition_point(run => run.first_step <= step)
-  prove every holding in holdings {
-    holding.steps.has(step)
-      == (started > 0 and holding.steps.has(owners.runs[started - 1].first_step))
-  }
 }

@@ -61,6 +61,7 @@ pub proof fn steps_and_positions_keep_one_order(scale: Scale, step: Int, positio
   claim (step < scale.steps_at(position).start) == (scale.positions_at(step).end <= position)
   claim (step < scale.steps_at(position).end) == (scale.positions_at(step).start <= position)
 
+  // A step's positions lie between its own boundary and the next one.
   if scale.is_crowded() {
     cut_is_in_order(scale, step, position)
     cut_is_in_order(scale, step + 1, position)

@@ -21,32 +21,19 @@ proof fn a_ring_passes_the_top_left(
   // The winding differs on the two sides of the ring's last line, so it can't be 0 everywhere.
   (from, to) = (ring[ring.size - 2], ring[ring.size - 1])
   (x, y) = (min(from.x, to.x), min(from.y, to.y))
-  prove is_edge(mask, from, to)
   a_ring_goes_around_the_region(mask, curve, steps, ring, x, y)
   if from.x == to.x {
-    prove mask.has(x - 1, y) != mask.has(x, y) and passes_on_left(ring, x, y) >= 1
     winding_changes_across(mask, ring, x, y)
     a_ring_goes_around_the_region(mask, curve, steps, ring, x - 1, y)
   } else {
-    prove mask.has(x, y - 1) != mask.has(x, y) and passes_above(ring, x, y) >= 1
     winding_changes_downward(mask, ring, x, y)
     a_ring_goes_around_the_region(mask, curve, steps, ring, x, y - 1)
   }
 }
 
-proof fn parts_of_an_edge_are_edges(mask: Mask, point: Point, from: Point, to: Point) {
-  require is_edge(mask, from, to) and is_on_line(point, from, to)
-  claim is_edge(mask, point, to)
-  claim point == from or is_edge(mask, from, point)
-}
-
 proof fn the_top_left_is_a_corner(mask: Mask, corner: Point, from: Point, to: Point) {
   require is_top_left(mask, corner) and is_edge(mask, from, to) and is_on_line(corner, from, to)
   claim from == corner
-
-  parts_of_an_edge_are_edges(mask, corner, from, to)
-  edges_at_the_top_left(mask, corner, corner, to)
-  edges_at_the_top_left(mask, corner, from, to)
 }
 
 proof fn the_ring_never_touches_itself(mask: Mask, curve: Curve, steps: Span, ring: [Point]) {
@@ -63,15 +50,12 @@ proof fn the_ring_never_touches_itself(mask: Mask, curve: Curve, steps: Span, ri
     }
   } by {
     if is_on_line(point, ring[i - 1], ring[i]) and is_on_line(point, ring[j - 1], ring[j]) {
-      parts_of_an_edge_are_edges(mask, point, ring[i - 1], ring[i])
-      parts_of_an_edge_are_edges(mask, point, ring[j - 1], ring[j])
       between = if point == ring[j - 1] {
         [point] + ring[i..j]
       } else {
         [point] + ring[i..j] + [point]
       }
 
-      prove is_ring(mask, between)
       a_ring_passes_the_top_left(mask, curve, steps, between, ring[0])
       the_top_left_is_a_corner(mask, point, ring[j - 1], ring[j])
     }

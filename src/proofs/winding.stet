@@ -41,7 +41,6 @@ proof fn winding_changes_across(mask: Mask, points: [Point], x: Int, y: Int) {
     == signed(passes_on_left(points, x, y), mask.has(x - 1, y), mask.has(x, y))
 
   if points.size >= 2 {
-    prove is_edge(mask, points[points.size - 2], points[points.size - 1])
     winding_changes_across(mask, points[..points.size - 1], x, y)
   }
 }
@@ -58,7 +57,6 @@ proof fn winding_changes_downward(mask: Mask, points: [Point], x: Int, y: Int) {
       - Int(first.y == y and first.x <= x)
 
   if points.size >= 2 {
-    prove is_edge(mask, points[points.size - 2], last)
     winding_changes_downward(mask, points[..points.size - 1], x, y)
   }
 }
@@ -71,9 +69,7 @@ proof fn edges_are_in_the_grid(mask: Mask, curve: Curve, steps: Span, from: Poin
 
   (top, bottom) = (min(from.y, to.y), max(from.y, to.y) - 1)
   agree_at(mask, curve, steps, from.x - 1, top)
-  agree_at(mask, curve, steps, from.x, top)
   agree_at(mask, curve, steps, from.x - 1, bottom)
-  agree_at(mask, curve, steps, from.x, bottom)
 }
 
 // In a ring, both answers are 0.
@@ -117,9 +113,7 @@ proof fn one_step_keeps_the_winding(
 
   each_step_crosses_a_side(curve, step)
   each_step_has_its_own_cell(curve, step)
-  each_step_has_its_own_cell(curve, step + 1)
   if curve.cell_at(step) is some(here) and curve.cell_at(step + 1) is some(next) {
-    prove mask.has(here.x, here.y) == mask.has(next.x, next.y)
     (x, y) = (max(here.x, next.x), max(here.y, next.y))
     winding_changes_across(mask, ring, x, y)
     winding_changes_downward(mask, ring, x, y)
@@ -168,8 +162,6 @@ proof fn winding_on_the_grids_edge(
     (x, y + 1)
   }
 
-  agree_at(mask, curve, steps, x, y)
-  agree_at(mask, curve, steps, beyond_x, beyond_y)
   winding_outside_the_grid(mask, curve, steps, ring, beyond_x, beyond_y)
   winding_changes_across(mask, ring, max(x, beyond_x), y)
   winding_changes_downward(mask, ring, x, beyond_y)
@@ -189,7 +181,6 @@ proof fn a_ring_goes_around_the_region(
   claim winding(ring, x, y)
     == if mask.has(x, y) { winding_at_step(curve, ring, steps.start) } else { 0 }
 
-  agree_at(mask, curve, steps, x, y)
   winding_outside_the_grid(mask, curve, steps, ring, x, y)
   if 0 <= x < curve.width and 0 <= y < curve.height and curve.step_at(Cell { x, y }) is some(step) {
     each_cell_is_visited(curve, Cell { x, y })
@@ -214,9 +205,6 @@ proof fn edges_at_the_top_left(mask: Mask, corner: Point, from: Point, to: Point
     == (from.y == corner.y
       and to.y == corner.y
       and min(from.x, to.x) <= corner.x < max(from.x, to.x))
-
-  prove not mask.has(corner.x - 1, corner.y)
-  prove not mask.has(corner.x, corner.y - 1) and not mask.has(corner.x - 1, corner.y - 1)
 }
 
 proof fn passes_at_the_top_left(mask: Mask, corner: Point, points: [Point]) {
@@ -240,7 +228,6 @@ proof fn count_the_turns(mask: Mask, curve: Curve, steps: Span, ring: [Point], c
 
   passes_at_the_top_left(mask, corner, ring)
   winding_changes_downward(mask, ring, corner.x, corner.y)
-  prove not mask.has(corner.x, corner.y - 1)
   a_ring_goes_around_the_region(mask, curve, steps, ring, corner.x, corner.y)
   a_ring_goes_around_the_region(mask, curve, steps, ring, corner.x, corner.y - 1)
 }
@@ -258,7 +245,6 @@ proof fn the_border_is_one_loop(mask: Mask, curve: Curve, steps: Span, corners: 
 
   count_the_turns(mask, curve, steps, ring, corners[0])
   the_ring_never_touches_itself(mask, curve, steps, ring)
-  agree_at(mask, curve, steps, corners[0].x, corners[0].y)
   prove every cell: Cell {
     winding(ring, cell.x, cell.y) == Int(curve.covers(steps, cell.x, cell.y))
   } by {
