@@ -61,6 +61,13 @@ test "bad input is refused" {
   ]) fails BadRange.overlap(0, 1)
 }
 
+test "a bad grid or sequence is put in words" {
+  expect "{BadGrid { width: 0, height: 4 }}"
+    == "a grid can't be 0 by 4, since each side has to be from 1 to 2147483647 cells"
+  expect "{BadSequence { sequence: Span { start: 5, end: 3 } }}"
+    == "a sequence can't run from 5 to 3, since its size has to be from 1 to 9223372036854775807"
+}
+
 test "any input is laid out or refused, without a panic" (
   width: Int,
   height: Int,
