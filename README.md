@@ -58,23 +58,38 @@ A `Span` or a `Range` includes its start and not its end. A range is known by it
 A lookup returns none for what's outside the grid or the sequence. Nothing is stored for each cell, so a lookup takes logarithmic time, and a grid can be huge. A million ranges on a 4K screen's pixels take about a second.
 
 ## What's proved
-- On every grid, the path visits each cell exactly once, and always steps to a cell that shares a side.
-- Each range is listed exactly once. It has a region if it's at least one cell's share of the sequence, and is a small range otherwise.
-- A region's steps are one unbroken stretch of the path, so its cells are connected. Their number is less than one away from the range's exact share.
-- A region's steps are inside its parent's, and siblings share none.
-- An outline goes once clockwise around each of its region's cells, and around no other. It starts at their top left, its lines run across and up or down by turns, and it never touches itself.
-- A label is inside its region, and no larger rectangle is. Ties are settled as NOTES.md says.
-- Regions are compact on every grid: the box around one is at most four times as long as any shape with that many cells would need there.
-- `Layout.new` refuses input exactly when the table above says so. It and every lookup come to an end, without a panic.
-- Every position has a cell, and every cell shows at least one position. `cell_of` gives the first cell that shows a position.
-- Each cell that shows a position is in every region whose range has that position.
-- A small range has the cell of its middle position, which is in the regions of all its ancestors.
-- `range_at` gives the innermost region that has a cell, and none only if no region has it.
-- `Layout.rects_of` covers each cell that shows any of the positions once, and no others.
+These hold for every grid, sequence and list of ranges.
+
+**Input**
+- `Layout.new` refuses the input that the table above rules out, and accepts all the rest.
+- It and every lookup come to an end, without a panic.
+
+**The path**
+- It visits each cell exactly once, and always steps to a cell that shares a side.
 - `Curve.rects_of` covers each cell of a stretch once, and no others.
 
-## What's only tested
-These are tested on small and generated inputs, mostly against slow, cell-by-cell versions:
-- In practice the box around a region is at most three times as long as it has to be. A square whose side is a power of two gets Hilbert's own curve.
+**Regions**
+- Each range is listed exactly once. It has a region if it's at least one cell's share of the sequence, and is a small range otherwise. Regions are in your order.
+- A region's steps are one unbroken stretch of the path, so its cells are connected. Their number is less than one away from the range's exact share.
+- A region is inside its parent's, and shares no cell with a sibling's.
+- A region is compact: the box around it is at most four times as long as any shape with that many cells would need in that grid.
+- An outline goes once clockwise around each of its region's cells, and around no other. It starts at their top left, its lines run across and up or down by turns, and it never touches itself.
+- A label is inside its region, and no larger rectangle is. Ties are settled as NOTES.md says.
 
-test/large.stet runs a million ranges, the largest grid, and ranges nested 100,000 deep.
+**Mappings**
+- Every position has a cell, and every cell shows at least one position. `cell_of` gives the first cell that shows a position.
+- Each cell that shows a position is in every region whose range has that position.
+- A small range has the cell of its middle position, or if it's empty, of the one that NOTES.md names. That cell is in each region that one of its ancestors has.
+- `range_at` gives the innermost region that has a cell, and none only if no region has it.
+- `Layout.rects_of` covers each cell that shows any of the positions once, and no others.
+
+The proofs take it that memory and the stack don't run out, and that Stet's standard library, such as its sorts, does what it says. The only recursion is in `rects_of`, and is some 60 calls deep at most. Nothing is proved about time or memory, or about the demo.
+
+## What's only tested
+- The box around a region is at most three times as long as it has to be, which is tighter than what's proved. That's tested on random stretches in grids of every size. The worst one that a search has found is 2.83 times.
+- A square whose side is a power of two gets Hilbert's own curve, up to a side of 32.
+- Which failure bad input gets, which range it names, and its wording.
+- Small ranges are in your order.
+- Where the path ends, and exactly where one region's cells or one cell's positions give way to the next's, as NOTES.md describes them.
+
+Most of what's proved is tested too, against slow versions: cell by cell on small grids, and by rectangles on grids and sequences of any size. test/large.stet runs a million ranges, the largest grid, and ranges nested 100,000 deep, and prints how long each took.
