@@ -71,7 +71,11 @@ pub fn Curve.new(width: Int, height: Int) -> Curve fails BadGrid {
   Curve { width, height, body, tail }
 }
 
-pub fn Curve.cell_count(self) -> Int { @width * @height }
+pub fn Curve.cell_count(self) -> Int {
+  claim never panics
+
+  @width * @height
+}
 
 // Returns the cell that the path visits at a step, or none if it has no such step.
 pub fn Curve.cell_at(self, step: Int) -> Cell? {

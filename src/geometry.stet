@@ -1,5 +1,8 @@
 // The plain values that the package takes and returns. The grid's top left cell is (0, 0), x grows
 // to the right, and y grows downward.
+//
+// Other claims are stated with these types' methods. So a slip in one would change the code and
+// those claims together, if it didn't have a claim of its own.
 
 pub data Cell { x: Int, y: Int }
 
@@ -9,9 +12,17 @@ pub data Point { x: Int, y: Int }
 // A rectangle of whole cells, whose top left cell is (x, y).
 pub data Rect { x: Int, y: Int, width: Int, height: Int }
 
-pub fn Rect.area(self) -> Int { @width * @height }
+// The area has to fit in an Int, as it does for any rectangle that the package returns.
+pub fn Rect.area(self) -> Int {
+  require Int.min_value() <= i128(@width) * @height <= Int.max_value()
+  claim never panics
+  claim result == @height * @width
+
+  @width * @height
+}
 
 pub fn Rect.has(self, cell: Cell) -> Bool {
+  claim never panics
   claim result == (0 <= cell.x - @x < @width and 0 <= cell.y - @y < @height)
 
   @x <= cell.x < @x + @width and @y <= cell.y < @y + @height
@@ -26,15 +37,17 @@ pub spec fn share_side(a: Cell, b: Cell) -> Bool {
 // steps of the path.
 pub data Span { start: Int, end: Int }
 
-// Other claims are stated with `size`, `has` and `encloses`, and with Rect's `has`. So a slip in
-// one would change the code and those claims together, if it didn't have a claim of its own.
+// The size has to fit in an Int, as it does for any span that the package returns.
 pub fn Span.size(self) -> Int {
+  require Int.min_value() <= i128(@end) - @start <= Int.max_value()
+  claim never panics
   claim @start + result == @end
 
   @end - @start
 }
 
 pub fn Span.has(self, number: Int) -> Bool {
+  claim never panics
   claim result == (number >= @start and number + 1 <= @end)
 
   @start <= number < @end
@@ -42,6 +55,7 @@ pub fn Span.has(self, number: Int) -> Bool {
 
 // Whether another span is inside this one, and doesn't run backward.
 pub fn Span.encloses(self, inner: Span) -> Bool {
+  claim never panics
   claim result
     == (max(@start, inner.start) == inner.start
       and min(@end, inner.end) == inner.end

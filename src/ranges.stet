@@ -9,6 +9,7 @@ import ./geometry { Span }
 pub data Range { start: Int, end: Int, parent: Int? = none }
 
 pub fn Range.span(self) -> Span {
+  claim never panics
   claim result.start == @start and result.end == @end
 
   Span { start: @start, end: @end }
