@@ -25,7 +25,7 @@ pub fn Rect.has(self, cell: Cell) -> Bool {
   claim never panics
   claim result == (0 <= cell.x - @x < @width and 0 <= cell.y - @y < @height)
 
-  @x <= cell.x < @x + @width and @y <= cell.y < @y + @height
+  @x <= cell.x < i128(@x) + @width and @y <= cell.y < i128(@y) + @height
 }
 
 pub spec fn share_side(a: Cell, b: Cell) -> Bool {
