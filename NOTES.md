@@ -12,6 +12,7 @@
 5. A label rectangle is inside its region, and no larger rectangle is.
 6. The mappings agree with each other and with the picture: a position's cell leads back to that position, and is inside every region whose range has that position.
 7. Regions are compact, whatever the grid's proportions.
+8. A program that imports the package can be released, even if its own claims rest on the package's.
 
 ## Other rules that a user would notice
 - A region gets the cells whose middles fall inside its range. A cell that goes to no child still belongs to the parent, and one that goes to no range has no owner.

@@ -52,10 +52,16 @@ pub fn can_cross(length: Int, breadth: Int) -> Bool {
 }
 
 // Whether a rectangle is so long that its two halves are closer to squares than it is.
-pub fn is_long(length: Int, breadth: Int) -> Bool { 2 * length > 3 * breadth }
+pub fn is_long(length: Int, breadth: Int) -> Bool {
+  require 1 <= length <= max_side and 1 <= breadth <= max_side
+
+  2 * length > 3 * breadth
+}
 
 // About half of a side. It's even where it can be, so that the parts can be crossed too.
 fn even_half(side: Int) -> Int {
+  require 2 <= side <= max_side
+
   if side == 2 { 1 } else { (side + 2) / 4 * 2 }
 }
 
@@ -71,6 +77,9 @@ pub fn Block.has_step(self, step: Int) -> Bool { @first_step <= step < @end_step
 
 // A part of the block, measured from the corner where the path enters.
 fn Block.slice(self, along: Int, across: Int, length: Int, breadth: Int) -> Rect {
+  require 0 <= along and 1 <= length <= @length() - along
+  require 0 <= across and 1 <= breadth <= @breadth() - across
+
   Rect { x, y, width, height } = @rect
   match @heading {
     :east => Rect { x: x + along, y: y + across, width: length, height: breadth }
@@ -96,6 +105,19 @@ fn Block.split(self) -> Split {
   claim @is_tiled_by(result) and @is_crossed_through(result)
 
   if is_long(@length(), @breadth()) { @split_in_two() } else { @split_in_three() }
+}
+
+// The split, for proofs. They know nothing of a call that may not return, and an importer's release
+// doesn't take that from `never panics`.
+spec fn Block.parts(self) -> Split {
+  require @breadth() > 1
+  claim @split() returns _
+
+  // An importer's release needs both steps.
+  prove if is_long(@length(), @breadth()) { @split_in_two() returns _ }
+  prove if not is_long(@length(), @breadth()) { @split_in_three() returns _ }
+
+  @split()
 }
 
 fn Block.split_in_two(self) -> Split {
@@ -150,11 +172,15 @@ fn Split.part_with_cell(self, cell: Cell) -> Block {
 
 // In a block that's one cell broad, the path is a straight line.
 fn Block.cell_on_line(self, step: Int) -> Cell {
+  require @breadth() == 1 and @has_step(step)
+
   square = @slice(step - @first_step, 0, 1, 1)
   Cell { x: square.x, y: square.y }
 }
 
 fn Block.step_on_line(self, cell: Cell) -> Int {
+  require @breadth() == 1 and @rect.has(cell)
+
   entry = @cell_on_line(@first_step)
   @first_step + (cell.x - entry.x).abs() + (cell.y - entry.y).abs()
 }
@@ -165,7 +191,7 @@ pub spec fn Block.visits(self, step: Int) -> Cell {
   decreases @rect.width + @rect.height
   claim @rect.has(result)
 
-  if @breadth() == 1 { @cell_on_line(step) } else { @split().part_with_step(step).visits(step) }
+  if @breadth() == 1 { @cell_on_line(step) } else { @parts().part_with_step(step).visits(step) }
 }
 
 pub fn Block.cell_at(self, step: Int) -> Cell {
@@ -203,7 +229,7 @@ pub spec fn Block.step_of(self, cell: Cell) -> Int {
   decreases @rect.width + @rect.height
   claim @has_step(result)
 
-  if @breadth() == 1 { @step_on_line(cell) } else { @split().part_with_cell(cell).step_of(cell) }
+  if @breadth() == 1 { @step_on_line(cell) } else { @parts().part_with_cell(cell).step_of(cell) }
 }
 
 // Adds rectangles that hold exactly the block's cells for some steps. Only the parts at the two

@@ -83,6 +83,7 @@ pub fn Curve.cell_at(self, step: Int) -> Cell? {
   claim terminates
   claim (result is not none) == (0 <= step < @width * @height)
   claim if result is some(cell) { 0 <= cell.x < @width and 0 <= cell.y < @height }
+  claim if result is some(cell) { cell == @visits(step) }
 
   if @body.has_step(step) { return @body.cell_at(step) }
   if @tail is some(tail) and tail.has_step(step) { tail.cell_at(step) } else { none }
@@ -93,15 +94,31 @@ pub fn Curve.step_at(self, cell: Cell) -> Int? {
   claim never panics
   claim terminates
   claim (result is not none) == (0 <= cell.x < @width and 0 <= cell.y < @height)
-  claim if result is some(step) { 0 <= step < @width * @height }
+  claim if result is some(step) { 0 <= step < @width * @height and step == @step_of(cell) }
 
   if @body.rect.has(cell) { return @body.step_at(cell) }
   if @tail is some(tail) and tail.rect.has(cell) { tail.step_at(cell) } else { none }
 }
 
+// What `cell_at` and `step_at` return. A spec function has to use these two in their place, since
+// an importer's release doesn't suppose that a loop ends.
+pub spec fn Curve.visits(self, step: Int) -> Cell {
+  require 0 <= step < @width * @height
+  claim 0 <= result.x < @width and 0 <= result.y < @height
+
+  if @tail is some(tail) and tail.has_step(step) { tail.visits(step) } else { @body.visits(step) }
+}
+
+pub spec fn Curve.step_of(self, cell: Cell) -> Int {
+  require 0 <= cell.x < @width and 0 <= cell.y < @height
+  claim 0 <= result < @width * @height
+
+  if @tail is some(tail) and tail.rect.has(cell) { tail.step_of(cell) } else { @body.step_of(cell) }
+}
+
 // Whether the path visits the cell (x, y) during some steps.
 pub spec fn Curve.covers(self, steps: Span, x: Int, y: Int) -> Bool {
-  0 <= x < @width and 0 <= y < @height and @step_at(Cell { x, y }) is some(step) and steps.has(step)
+  0 <= x < @width and 0 <= y < @height and steps.has(@step_of(Cell { x, y }))
 }
 
 // Returns a few rectangles that hold exactly the cells of some steps, and don't overlap. Steps that
@@ -112,6 +129,10 @@ pub fn Curve.rects_of(self, steps: Span) -> List<Rect> {
   claim every rect in result { is_in_largest_grid(rect) }
   claim every cell: Cell {
     times_covered(result, cell) == Int(@step_at(cell) is some(step) and steps.has(step))
+  }
+
+  claim every cell: Cell {
+    times_covered(result, cell) == Int(@covers(steps, cell.x, cell.y))
   }
 
   var rects = List<Rect>()

@@ -211,5 +211,7 @@ fn anchor_positions(sequence: Span, ranges: [Range]) -> List<Int> {
 }
 
 fn first_cell_of(curve: Curve, scale: Scale, position: Int) -> Cell {
+  require scale.sequence.has(position) and scale.step_count == curve.cell_count()
+
   curve.cell_at(scale.steps_at(position).start) else panic("the scale has the path's steps")
 }

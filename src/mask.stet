@@ -31,7 +31,7 @@ pub spec fn band_of(lines: [Int], at: Int) -> Int {
 // Whether a cell is in the shape.
 pub spec fn Mask.has(self, x: Int, y: Int) -> Bool { @is_filled(band_of(@xs, x), band_of(@ys, y)) }
 
-pub fn Mask.new(rects: [Rect]) -> Mask {
+internal fn Mask.new(rects: [Rect]) -> Mask {
   require not rects.is_empty()
   proved require every rect in rects { is_in_largest_grid(rect) }
   claim never panics

@@ -46,7 +46,7 @@ pub spec fn is_owner(holdings: [Holding], step: Int, owner: Int?) -> Bool {
     }
 }
 
-pub fn Owners.new(holdings: [Holding]) -> Owners {
+internal fn Owners.new(holdings: [Holding]) -> Owners {
   proved require form_a_tree(holdings)
   claim never panics
   claim every step: Int { is_owner(holdings, step, result.at(step)) }

@@ -80,7 +80,7 @@ pub spec fn are_siblings_apart(ranges: [Range]) -> Bool {
 }
 
 // Siblings may be listed in any order.
-pub fn check_siblings(ranges: [Range]) fails BadRange {
+internal fn check_siblings(ranges: [Range]) fails BadRange {
   // Otherwise a parent of -1 would be sorted among the ranges that have none.
   proved require every range in ranges { range.parent != -1 }
   claim never panics

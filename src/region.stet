@@ -80,7 +80,7 @@ spec fn is_inside(curve: Curve, steps: Span, rect: Rect) -> Bool {
   }
 }
 
-pub fn trace_region(curve: Curve, range: Int, steps: Span) -> Region {
+internal fn trace_region(curve: Curve, range: Int, steps: Span) -> Region {
   proved require 0 <= steps.start < steps.end <= curve.width * curve.height
   claim never panics except ["deep recursion"]
   claim terminates

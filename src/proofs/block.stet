@@ -76,7 +76,7 @@ pub proof fn step_leads_back(block: Block, step: Int) {
   decreases block.rect.width + block.rect.height
   claim block.step_of(block.visits(step)) == step
 
-  if block.breadth() > 1 { step_leads_back(block.split().part_with_step(step), step) }
+  if block.breadth() > 1 { step_leads_back(block.parts().part_with_step(step), step) }
 }
 
 pub proof fn cell_leads_back(block: Block, cell: Cell) {
@@ -84,7 +84,7 @@ pub proof fn cell_leads_back(block: Block, cell: Cell) {
   decreases block.rect.width + block.rect.height
   claim block.visits(block.step_of(cell)) == cell
 
-  if block.breadth() > 1 { cell_leads_back(block.split().part_with_cell(cell), cell) }
+  if block.breadth() > 1 { cell_leads_back(block.parts().part_with_cell(cell), cell) }
 }
 
 pub proof fn ends_are_corners(block: Block) {
@@ -93,8 +93,8 @@ pub proof fn ends_are_corners(block: Block) {
   claim block.visits(block.end_step() - 1) == block.exit()
 
   if block.breadth() > 1 {
-    ends_are_corners(block.split().first)
-    ends_are_corners(block.split().last)
+    ends_are_corners(block.parts().first)
+    ends_are_corners(block.parts().last)
   }
 }
 
@@ -104,12 +104,12 @@ pub proof fn steps_share_a_side(block: Block, step: Int) {
   claim share_side(block.visits(step), block.visits(step + 1))
 
   if block.breadth() > 1 {
-    here = block.split().part_with_step(step)
+    here = block.parts().part_with_step(step)
     if step + 1 < here.end_step() {
       steps_share_a_side(here, step)
     } else {
       ends_are_corners(here)
-      ends_are_corners(block.split().part_with_step(step + 1))
+      ends_are_corners(block.parts().part_with_step(step + 1))
     }
   }
 }

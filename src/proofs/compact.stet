@@ -24,7 +24,7 @@ pub spec fn Block.is_well_shaped(self, narrow: Int) -> Bool {
 proof fn parts_are_well_shaped(block: Block, narrow: Int) {
   require block.breadth() > 1 and block.is_well_shaped(narrow)
 
-  spec split = block.split()
+  spec split = block.parts()
   claim split.first.is_well_shaped(narrow) and split.last.is_well_shaped(narrow)
   claim if split.middle is some(middle) { middle.is_well_shaped(narrow) }
 }
@@ -45,7 +45,7 @@ spec fn Block.longer_side(self) -> Int { max(@rect.width, @rect.height) }
 proof fn parts_are_large(block: Block, narrow: Int) {
   require block.breadth() > 1 and block.is_well_shaped(narrow) and narrow >= 1
 
-  spec split = block.split()
+  spec split = block.parts()
   claim can_reach(block.longer_side(), split.first.rect.area() + 1, narrow)
   claim can_reach(block.longer_side(), split.last.rect.area() + 1, narrow)
   claim if split.middle is some(middle) {
@@ -94,15 +94,15 @@ pub proof fn the_path_stays_near_the_entry(block: Block, step: Int, narrow: Int)
 
   if block.breadth() == 1 {
     prove distance == cells
-  } else if block.split().first.has_step(step) {
+  } else if block.parts().first.has_step(step) {
     parts_are_well_shaped(block, narrow)
-    the_path_stays_near_the_entry(block.split().first, step, narrow)
+    the_path_stays_near_the_entry(block.parts().first, step, narrow)
   } else {
     parts_are_large(block, narrow)
     more_cells_reach_further(
       distance,
       block.longer_side(),
-      block.split().first.rect.area() + 1,
+      block.parts().first.rect.area() + 1,
       cells,
       narrow,
     )
@@ -118,15 +118,15 @@ pub proof fn the_path_stays_near_the_exit(block: Block, step: Int, narrow: Int) 
 
   if block.breadth() == 1 {
     prove distance == cells
-  } else if block.split().last.has_step(step) {
+  } else if block.parts().last.has_step(step) {
     parts_are_well_shaped(block, narrow)
-    the_path_stays_near_the_exit(block.split().last, step, narrow)
+    the_path_stays_near_the_exit(block.parts().last, step, narrow)
   } else {
     parts_are_large(block, narrow)
     more_cells_reach_further(
       distance,
       block.longer_side(),
-      block.split().last.rect.area() + 1,
+      block.parts().last.rect.area() + 1,
       cells,
       narrow,
     )
@@ -181,7 +181,7 @@ pub proof fn stretches_are_compact(block: Block, first: Int, last: Int, side: In
   claim distance <= 4 * side
 
   if block.breadth() > 1 {
-    split = block.split()
+    split = block.parts()
     (early, late) = (split.part_with_step(first), split.part_with_step(last))
     parts_are_well_shaped(block, narrow)
     if early.has_step(last) {

@@ -19,7 +19,9 @@ spec fn fill_grid(body: Block, tail: Block?, width: Int, height: Int) -> Bool {
 
 // No cell is visited twice.
 pub proof fn each_step_has_its_own_cell(curve: Curve, step: Int) {
-  claim if curve.cell_at(step) is some(cell) { curve.step_at(cell) == step }
+  require 0 <= step < curve.width * curve.height
+  claim curve.cell_at(step) is some(cell) and curve.step_at(cell) == step
+  claim curve.step_of(curve.visits(step)) == step
 
   if curve.body.has_step(step) { block.step_leads_back(curve.body, step) }
 
@@ -29,7 +31,9 @@ pub proof fn each_step_has_its_own_cell(curve: Curve, step: Int) {
 
 // No cell is left out.
 pub proof fn each_cell_is_visited(curve: Curve, cell: Cell) {
-  claim if curve.step_at(cell) is some(step) { curve.cell_at(step) == cell }
+  require 0 <= cell.x < curve.width and 0 <= cell.y < curve.height
+  claim curve.step_at(cell) is some(step) and curve.cell_at(step) == cell
+  claim curve.visits(curve.step_of(cell)) == cell
 
   if curve.body.rect.has(cell) { block.cell_leads_back(curve.body, cell) }
 
@@ -43,6 +47,7 @@ pub proof fn each_step_crosses_a_side(curve: Curve, step: Int) {
   claim curve.cell_at(step) is some(here)
     and curve.cell_at(step + 1) is some(next)
     and share_side(here, next)
+  claim share_side(curve.visits(step), curve.visits(step + 1))
 
   block.ends_are_corners(curve.body)
   if step + 1 < curve.body.end_step() { block.steps_share_a_side(curve.body, step) }
@@ -57,9 +62,9 @@ pub proof fn each_step_crosses_a_side(curve: Curve, step: Int) {
 // Both ends of the path are on the grid's border. So the cells before and after any stretch of it
 // lead out of the grid, and the stretch can't surround them. That's why an outline is one loop.
 pub proof fn both_ends_are_on_the_border(curve: Curve) {
-  claim curve.cell_at(0) == Cell { x: 0, y: 0 }
-  claim curve.cell_at(curve.width * curve.height - 1) is some(end)
-    and (end.x == curve.width - 1 or end.y == curve.height - 1)
+  spec end = curve.visits(curve.width * curve.height - 1)
+  claim curve.visits(0) == Cell { x: 0, y: 0 }
+  claim end.x == curve.width - 1 or end.y == curve.height - 1
 
   block.ends_are_corners(curve.body)
   if curve.tail is some(tail) { block.ends_are_corners(tail) }

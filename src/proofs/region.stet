@@ -16,7 +16,7 @@ proof fn agree_at(mask: Mask, curve: Curve, steps: Span, x: Int, y: Int) {
 
 proof fn a_stretch_has_a_rect(curve: Curve, steps: Span) {
   require 0 <= steps.start < steps.end <= curve.width * curve.height
-  claim any cell: Cell { curve.step_at(cell) == steps.start }
+  claim any cell: Cell { curve.covers(steps, cell.x, cell.y) }
 
   each_step_has_its_own_cell(curve, steps.start)
 }

@@ -97,7 +97,7 @@ proof fn winding_outside_the_grid(
 spec fn winding_at_step(curve: Curve, ring: [Point], step: Int) -> Int {
   require 0 <= step < curve.width * curve.height
 
-  if curve.cell_at(step) is some(cell) { winding(ring, cell.x, cell.y) } else { 0 }
+  winding(ring, curve.visits(step).x, curve.visits(step).y)
 }
 
 proof fn one_step_keeps_the_winding(
@@ -113,11 +113,11 @@ proof fn one_step_keeps_the_winding(
 
   each_step_crosses_a_side(curve, step)
   each_step_has_its_own_cell(curve, step)
-  if curve.cell_at(step) is some(here) and curve.cell_at(step + 1) is some(next) {
-    (x, y) = (max(here.x, next.x), max(here.y, next.y))
-    winding_changes_across(mask, ring, x, y)
-    winding_changes_downward(mask, ring, x, y)
-  }
+  each_step_has_its_own_cell(curve, step + 1)
+  (here, next) = (curve.visits(step), curve.visits(step + 1))
+  (x, y) = (max(here.x, next.x), max(here.y, next.y))
+  winding_changes_across(mask, ring, x, y)
+  winding_changes_downward(mask, ring, x, y)
 }
 
 // The two steps are both before the region, both in it, or both after it.
@@ -182,7 +182,8 @@ proof fn a_ring_goes_around_the_region(
     == if mask.has(x, y) { winding_at_step(curve, ring, steps.start) } else { 0 }
 
   winding_outside_the_grid(mask, curve, steps, ring, x, y)
-  if 0 <= x < curve.width and 0 <= y < curve.height and curve.step_at(Cell { x, y }) is some(step) {
+  if 0 <= x < curve.width and 0 <= y < curve.height {
+    step = curve.step_of(Cell { x, y })
     each_cell_is_visited(curve, Cell { x, y })
     if steps.has(step) {
       a_stretch_keeps_the_winding(mask, curve, steps, ring, steps.start, step)
@@ -191,9 +192,7 @@ proof fn a_ring_goes_around_the_region(
       a_stretch_keeps_the_winding(mask, curve, steps, ring, min(step, end), max(step, end))
       both_ends_are_on_the_border(curve)
       each_step_has_its_own_cell(curve, end)
-      if curve.cell_at(end) is some(cell) {
-        winding_on_the_grids_edge(mask, curve, steps, ring, cell.x, cell.y)
-      }
+      winding_on_the_grids_edge(mask, curve, steps, ring, curve.visits(end).x, curve.visits(end).y)
     }
   }
 }
