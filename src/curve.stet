@@ -26,6 +26,20 @@ pub fn Curve.new(width: Int, height: Int) -> Curve fails BadGrid {
   claim succeeds == (1 <= width < 1 << 31 and 1 <= height < 1 << 31)
   claim if succeeds { result.width == width and result.height == height }
 
+  // The path ends at the far end of the long side, unless that's odd and the short side is even.
+  claim if succeeds {
+    far_end = if width >= height {
+      Cell { x: width - 1, y: 0 }
+    } else {
+      Cell { x: 0, y: height - 1 }
+    }
+
+    (result.visits(width * height - 1) == far_end)
+      == (max(width, height) % 2 == 0 or min(width, height) % 2 == 1)
+  } by {
+    block.ends_are_corners(result.tail else result.body)
+  }
+
   if not (1 <= width <= max_side and 1 <= height <= max_side) { fail BadGrid { width, height } }
 
   grid = Rect { x: 0, y: 0, width, height }
