@@ -24,6 +24,7 @@ BadGrid is Shown {
 pub fn Curve.new(width: Int, height: Int) -> Curve fails BadGrid {
   claim never panics
   claim succeeds == (1 <= width < 1 << 31 and 1 <= height < 1 << 31)
+  claim if fails bad { bad == BadGrid { width, height } }
   claim if succeeds { result.width == width and result.height == height }
 
   // The path ends at the far end of the long side, unless that's odd and the short side is even.

@@ -7,7 +7,7 @@ import ./geometry { Cell, Rect, Span, times_covered }
 import ./owners { Holding, Owners, can_precede, form_a_tree, is_owner }
 import ./ranges {
   BadRange, Range, are_nested, are_siblings_apart, check_nesting, check_siblings, is_ancestor,
-  only_ancestors_overlap, overlap,
+  is_true_of, only_ancestors_overlap, overlap,
 }
 import ./region { Region, is_drawn_right, trace_region }
 import ./scale { Count, Scale, is_measurable, shares_lie_as_their_spans_do }
@@ -51,6 +51,17 @@ pub fn Layout.new(width: Int, height: Int, sequence: Span, ranges: [Range]) -> L
   claim terminates
   claim succeeds == can_lay_out(width, height, sequence, ranges)
   claim if succeeds { result.scale.sequence == sequence }
+
+  // A failure only blames input that's at fault.
+  claim if fails BadGrid(bad) {
+    bad == BadGrid { width, height } and not (1 <= width < 1 << 31 and 1 <= height < 1 << 31)
+  }
+
+  claim if fails BadSequence(bad) {
+    bad.sequence == sequence and not (1 <= sequence.end - sequence.start < 1 << 63)
+  }
+
+  claim if fails BadRange(fault) { is_true_of(fault, sequence, ranges) }
 
   claim if succeeds {
     result.curve.width == width and result.curve.height == height

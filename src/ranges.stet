@@ -45,8 +45,26 @@ pub spec fn are_nested(sequence: Span, ranges: [Range]) -> Bool {
   }
 }
 
+// Whether what a fault says about the ranges that it names is true.
+pub spec fn is_true_of(fault: BadRange, sequence: Span, ranges: [Range]) -> Bool {
+  match fault {
+    :backward(i) => ranges.get(i) is some(range) and range.end < range.start
+    :parent_not_earlier(i) => ranges.get(i)?.parent is some(parent) and not (0 <= parent < i)
+    :outside_parent(i) => ranges.get(i) is some(range)
+      and range.parent is some(parent)
+      and ranges.get(parent) is some(outer)
+      and (range.start < outer.start or outer.end < range.end)
+    :outside_sequence(i) =>
+      ranges.get(i) is some(range) and (range.start < sequence.start or sequence.end < range.end)
+    :overlap(i, j) => 0 <= i < j < ranges.size
+      and ranges[i].parent == ranges[j].parent
+      and overlap(ranges[i], ranges[j])
+  }
+}
+
 pub fn check_nesting(sequence: Span, ranges: [Range]) fails BadRange {
   claim succeeds == are_nested(sequence, ranges)
+  claim if fails fault { is_true_of(fault, sequence, ranges) }
 
   for i, range in ranges {
     if range.end < range.start { fail :backward(i) }
