@@ -85,6 +85,8 @@ pub fn Layout.new(width: Int, height: Int, sequence: Span, ranges: [Range]) -> L
     every small in result.small_ranges { stands_for_it(small, ranges, result.curve, result.scale) }
   }
 
+  claim if succeeds { keep_their_order(result.small_ranges) }
+
   claim if succeeds {
     are_in_order(result.regions)
       and every step: Int { is_innermost(result.regions, step, result.owners.at(step)) }
@@ -105,6 +107,7 @@ pub fn Layout.new(width: Int, height: Int, sequence: Span, ranges: [Range]) -> L
   for i, range in ranges {
     invariant every region in regions { region.range < i and has_its_share(region, ranges, scale) }
     invariant are_in_order(regions) and every region in regions { is_drawn_right(curve, region) }
+    invariant keep_their_order(small_ranges)
     invariant every small in small_ranges {
       small.range < i and stands_for_it(small, ranges, curve, scale)
     }
@@ -159,6 +162,7 @@ pub fn Layout.positions_at(self, cell: Cell) -> Span? {
 pub fn Layout.rects_of(self, positions: Span) -> List<Rect> {
   claim never panics except ["deep recursion"]
   claim terminates
+  claim every rect in result { rect.width >= 1 and rect.height >= 1 }
 
   start = max(positions.start, @scale.sequence.start)
   end = min(positions.end, @scale.sequence.end)

@@ -19,6 +19,12 @@ spec fn are_in_order(regions: [Region]) -> Bool {
   }
 }
 
+spec fn keep_their_order(small_ranges: [SmallRange]) -> Bool {
+  every j in 0..small_ranges.size {
+    every i in 0..j { small_ranges[i].range < small_ranges[j].range }
+  }
+}
+
 // Parents come first, so of the regions that have a step, the last is the innermost.
 spec fn is_innermost(regions: [Region], step: Int, owner: Int?) -> Bool {
   (every region in regions {
