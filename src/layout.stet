@@ -10,7 +10,7 @@ import ./ranges {
   is_true_of, only_ancestors_overlap, overlap,
 }
 import ./region { Region, is_drawn_right, trace_region }
-import ./scale { Count, Scale, is_measurable, shares_lie_as_their_spans_do }
+import ./scale { Count, Scale, has_middle_of, is_measurable, shares_lie_as_their_spans_do }
 
 // A range that's shorter than one cell's share of the sequence, and the cell that stands for it.
 pub data SmallRange { range: Int, cell: Cell }

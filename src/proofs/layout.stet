@@ -71,6 +71,66 @@ pub proof fn regions_are_true_to_size(width: Int, height: Int, sequence: Span, r
   }
 }
 
+// A region has just the steps whose middles fall inside its range.
+pub proof fn regions_go_by_the_middles(
+  width: Int,
+  height: Int,
+  sequence: Span,
+  ranges: [Range],
+  region: Region,
+  step: Int,
+) {
+  require 0 <= step < width * height
+  claim if Layout.new(width, height, sequence, ranges) returns map and map.regions.has(region) {
+    region.steps.has(step)
+      == has_middle_of(ranges[region.range].span(), step, width * height, sequence)
+  }
+
+  if Layout.new(width, height, sequence, ranges) returns map and map.regions.has(region) {
+    scale.shares_go_by_the_middles(map.scale, ranges[region.range].span(), step)
+  }
+}
+
+// A cell shows the position at its middle. If it shows several, they stop short of its neighbors'
+// middles.
+pub proof fn a_cell_shows_its_middle(map: Layout, cell: Cell) {
+  spec (step_count, sequence) = (map.curve.width * map.curve.height, map.scale.sequence)
+  claim if map.curve.step_at(cell) is some(step) and map.positions_at(cell) is some(shown) {
+    has_middle_of(shown, step, step_count, sequence)
+      and (shown.end == shown.start + 1
+        or not (has_middle_of(shown, step - 1, step_count, sequence)
+          or has_middle_of(shown, step + 1, step_count, sequence)))
+  }
+}
+
+// Clicking in a region never leads wholly outside its range.
+pub proof fn a_region_shows_its_range(
+  width: Int,
+  height: Int,
+  sequence: Span,
+  ranges: [Range],
+  region: Region,
+  cell: Cell,
+) {
+  claim if Layout.new(width, height, sequence, ranges) returns map
+      and map.regions.has(region)
+      and map.curve.step_at(cell) is some(step)
+      and region.steps.has(step) {
+    map.positions_at(cell) is some(shown)
+      and max(shown.start, ranges[region.range].start) < min(shown.end, ranges[region.range].end)
+  }
+
+  if Layout.new(width, height, sequence, ranges) returns map
+      and map.regions.has(region)
+      and map.curve.step_at(cell) is some(step)
+      and region.steps.has(step)
+      and map.positions_at(cell) is some(shown) {
+    regions_go_by_the_middles(width, height, sequence, ranges, region, step)
+    a_cell_shows_its_middle(map, cell)
+    scale.spans_with_one_middle_overlap(map.scale, shown, ranges[region.range].span(), step)
+  }
+}
+
 // A region is inside its parent's, and the regions of ranges that are apart share no step.
 pub proof fn regions_nest(
   width: Int,

@@ -78,3 +78,26 @@ pub proof fn shares_lie_as_their_spans_do(scale: Scale, a: Span, b: Span) {
   claim if a.end <= b.start { scale.share_of(a).end <= scale.share_of(b).start }
   claim if b.end <= a.start { scale.share_of(b).end <= scale.share_of(a).start }
 }
+
+// Whether the middle of a step's share of the sequence is among some positions.
+pub spec fn has_middle_of(positions: Span, step: Int, step_count: Int, sequence: Span) -> Bool {
+  middle = (2 * step + 1) * (sequence.end - sequence.start)
+  2 * (positions.start - sequence.start) * step_count <= middle
+    and middle < 2 * (positions.end - sequence.start) * step_count
+}
+
+pub proof fn shares_go_by_the_middles(scale: Scale, span: Span, step: Int) {
+  require scale.sequence.encloses(span) and 0 <= step < scale.step_count
+  claim scale.share_of(span).has(step)
+    == has_middle_of(span, step, scale.step_count, scale.sequence)
+
+  (first, length) = (scale.sequence.start, scale.sequence.size())
+  middle_is_in_order(length, scale.step_count, step, span.start - first)
+  middle_is_in_order(length, scale.step_count, step, span.end - first)
+}
+
+pub proof fn spans_with_one_middle_overlap(scale: Scale, a: Span, b: Span, step: Int) {
+  require has_middle_of(a, step, scale.step_count, scale.sequence)
+  require has_middle_of(b, step, scale.step_count, scale.sequence)
+  claim max(a.start, b.start) < min(a.end, b.end)
+}
