@@ -32,6 +32,15 @@ test "a square whose side is a power of two gets Hilbert's own curve" {
   expect path(side, side) == List.filled_by(side * side, step => hilbert_cell(side, step))
 }
 
+type Power = Int where 0 <= it <= 30
+
+test "so does one of any size" (power: Power, seed: u64) {
+  side = 1 << power
+  var rng = random.new(seed)
+  step = rng.below(side * side)
+  expect Curve.new(side, side).cell_at(step) == hilbert_cell(side, step)
+}
+
 test "the path visits each cell once, by steps across a side" {
   for width in 1..=24 {
     for height in 1..=24 {
@@ -93,6 +102,15 @@ test "a stretch's rectangles hold each of its cells once, and no others" {
         expect rects.count(rect => rect.has(cell)) == Int(start <= step < end)
       }
     }
+  }
+}
+
+test "a stretch takes at most three rectangles for each binary digit of its size" (seed: u64) {
+  var rng = random.new(seed)
+  curve = each(Curve.new(1 + rng.below(40), 1 + rng.below(40)), any_curve(edit rng))
+  for _ in 0..20 {
+    steps = any_stretch(edit rng, curve)
+    expect curve.rects_of(steps).size <= 3 * steps.size().to_radix(2, 1).size
   }
 }
 
