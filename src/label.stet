@@ -55,6 +55,8 @@ pub fn largest_rect(mask: Mask) -> Rect {
     (top, bottom) = (mask.ys[row], mask.ys[row + 1])
     for column, x in mask.xs {
       invariant is_swept(mask, row, column, open, best)
+
+      // The columns that are done reach this row's bottom, and the rest its top.
       invariant every i, height in heights {
         is_height(mask, i, if i < column { bottom } else { top }, height)
       }

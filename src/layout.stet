@@ -106,6 +106,8 @@ pub fn Layout.new(width: Int, height: Int, sequence: Span, ranges: [Range]) -> L
   anchors = anchor_positions(sequence, ranges)
   for i, range in ranges {
     invariant every region in regions { region.range < i and has_its_share(region, ranges, scale) }
+
+    // Both lists only grow at the end, and a region is drawn as it's added.
     invariant are_in_order(regions) and every region in regions { is_drawn_right(curve, region) }
     invariant keep_their_order(small_ranges)
     invariant every small in small_ranges {

@@ -58,7 +58,11 @@ pub fn trace_outline(mask: Mask) -> List<Point> {
   while (column, row) != (first_column, 0) {
     invariant is_walk(mask, moves)
       and moves[0] == Move { column: first_column, row: 0, direction: :east }
+
+    // The walk stays on the mask's lines.
     invariant 0 <= column < mask.xs.size and 0 <= row < mask.ys.size
+
+    // It only comes back to its first corner at the end.
     invariant corners.size >= 1
       and corners[0] == crossing(mask, first_column, 0)
       and not corners[1..].has(corners[0])

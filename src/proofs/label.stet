@@ -126,7 +126,6 @@ proof fn sweep_one_column(
     }
   } by {
     if other.y + other.height > mask.ys[row] and beats(other, best) {
-      prove beats(other, was_best)
       if other.x + other.width > x {
         a_rect_is_under_its_columns(mask, row, column, height, other)
       } else {

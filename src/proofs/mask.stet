@@ -46,6 +46,7 @@ proof fn patches_are_whole(mask: Mask, rects: [Rect], cell: Cell) {
 
   (column, row) = (band_of(mask.xs, cell.x), band_of(mask.ys, cell.y))
   if 0 <= column < mask.xs.size - 1 and 0 <= row < mask.ys.size - 1 {
+    // A rectangle has all of a patch or none of it.
     prove every rect in rects {
       rect.has(cell) == rect.has(Cell { x: mask.xs[column], y: mask.ys[row] })
     }

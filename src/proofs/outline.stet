@@ -43,6 +43,7 @@ proof fn the_walk_goes_on(mask: Mask, moves: [Move], move: Move) {
   // If this move had been made already, so would the one before it.
   prove every i in 1..moves.size { moves[i] != move } by {
     if moves[i] == move {
+      // Two different moves can't lead to the same one.
       only_one_move_leads_to(mask, move, moves[i - 1], moves[moves.size - 1])
     }
   }

@@ -8,6 +8,8 @@ pub proof fn steps_and_positions_agree(scale: Scale, step: Int, position: Int) {
 
   if scale.is_crowded() {
     cut_is_in_order(scale, step, position)
+
+    // The same goes for the cut after the step.
     cut_is_in_order(scale, step + 1, position)
   } else {
     offset = position - scale.sequence.start
@@ -50,6 +52,8 @@ pub proof fn aligned_spans_keep_their_positions(scale: Scale, span: Span, positi
 
   if scale.is_crowded() {
     cut_is_in_order(scale, scale.share_of(span).start, position)
+
+    // The same goes for the cut at the span's end.
     cut_is_in_order(scale, scale.share_of(span).end, position)
   } else {
     nested_spans_get_nested_steps(scale, span, Span { start: position, end: position + 1 })

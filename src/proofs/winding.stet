@@ -69,6 +69,8 @@ proof fn edges_are_in_the_grid(mask: Mask, curve: Curve, steps: Span, from: Poin
 
   (top, bottom) = (min(from.y, to.y), max(from.y, to.y) - 1)
   agree_at(mask, curve, steps, from.x - 1, top)
+
+  // The same goes for the edge's other end.
   agree_at(mask, curve, steps, from.x - 1, bottom)
 }
 
