@@ -3,6 +3,7 @@
 ## Open questions about the spec
 - **When is a range "too small for a cell"?** Taken to mean that it's shorter than one cell's share of the sequence. So it depends on the range's size alone, and a one-byte file is never drawn as a whole cell by luck.
 - **What makes a label rectangle "largest"?** Taken to mean its area. It may cover the range's children, since they're inside its region.
+- **May a child be listed before its parent?** Taken to mean no, so that regions in the caller's order can be drawn in turn. A list that has folders after their files, as `du` prints them, is refused with `parent_not_earlier` and has to be reordered first.
 
 ## Rules that must always hold
 1. The path visits every cell exactly once, and always steps to a cell that shares a side.

@@ -62,15 +62,18 @@ These hold for every grid, sequence and list of ranges.
 
 **Input**
 - `Layout.new` refuses the input that the table above rules out, and accepts all the rest.
-- It and every lookup come to an end, without a panic.
+- A failure only blames a grid, a sequence or ranges that have the fault that it names.
+- `Layout.new` and every lookup come to an end, without a panic. The methods of `Rect`, `Span` and `Range` don't panic either, except that `area` and `size` require an answer that fits in an Int.
 
 **The path**
 - It visits each cell exactly once, and always steps to a cell that shares a side.
+- It starts at the top left, and ends where NOTES.md says.
 - `Curve.rects_of` covers each cell of a stretch once, and no others.
 
 **Regions**
-- Each range is listed exactly once. It has a region if it's at least one cell's share of the sequence, and is a small range otherwise. Regions are in your order.
+- Each range is listed exactly once. It has a region if it's at least one cell's share of the sequence, and is a small range otherwise. Both lists are in your order.
 - A region's steps are one unbroken stretch of the path, so its cells are connected. Their number is less than one away from the range's exact share.
+- A region has just the cells whose middles fall inside its range.
 - A region is inside its parent's, and shares no cell with a sibling's.
 - A region is compact: the box around it is at most four times as long as any shape with that many cells would need in that grid.
 - An outline goes once clockwise around each of its region's cells, and around no other. It starts at their top left, its lines run across and up or down by turns, and it never touches itself.
@@ -78,18 +81,22 @@ These hold for every grid, sequence and list of ranges.
 
 **Mappings**
 - Every position has a cell, and every cell shows at least one position. `cell_of` gives the first cell that shows a position.
-- Each cell that shows a position is in every region whose range has that position.
+- A cell shows the position at its middle. If it shows several, they stop short of its neighbors' middles.
+- Each cell that shows a position is in every region whose range has that position, and each of a region's cells shows some of its range.
 - A small range has the cell of its middle position, or if it's empty, of the one that NOTES.md names. That cell is in each region that one of its ancestors has.
 - `range_at` gives the innermost region that has a cell, and none only if no region has it.
 - `Layout.rects_of` covers each cell that shows any of the positions once, and no others.
 
-The proofs take it that memory and the stack don't run out, and that Stet's standard library, such as its sorts, does what it says. The only recursion is in `rects_of`, and is some 60 calls deep at most. Nothing is proved about time or memory, or about the demo.
+The proofs take it that memory and the stack don't run out, and that Stet's standard library, such as its sorts, does what it says. Nothing is proved about time or memory, or about the demo.
+
+Your own claims can rest on those of the package's functions. Your release then proves them again, which takes about 20 s the first time. `must not panic` can't be used on code that calls `Layout.new` or `rects_of`, since their recursion has no proved depth. Write `claim never panics except ["deep recursion"]` there.
 
 ## What's only tested
 - The box around a region is at most three times as long as it has to be, which is tighter than what's proved. That's tested on random stretches in grids of every size. The worst one that a search has found is 2.83 times.
-- A square whose side is a power of two gets Hilbert's own curve, up to a side of 32.
-- Which failure bad input gets, which range it names, and its wording.
-- Small ranges are in your order.
-- Where the path ends, and exactly where one region's cells or one cell's positions give way to the next's, as NOTES.md describes them.
+- A square whose side is a power of two gets Hilbert's own curve.
+- `Curve.rects_of` gives at most three rectangles for each binary digit of the number of cells. Its recursion is the only one, and is some 60 calls deep at most.
+- The wording of a failure.
+- Cells show even runs of positions wherever no region's edge has moved them.
+- A program that imports the package can be released. test/importer.sh tries the example above, and test/importer_claims.sh a program with claims of its own.
 
 Most of what's proved is tested too, against slow versions: cell by cell on small grids, and by rectangles on grids and sequences of any size. test/large.stet runs a million ranges, the largest grid, and ranges nested 100,000 deep, and prints how long each took.
