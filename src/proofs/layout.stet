@@ -53,7 +53,8 @@ spec fn position_for(sequence: Span, ranges: [Range], index: Int) -> Int {
 spec fn stands_for_it(small: SmallRange, ranges: [Range], curve: Curve, scale: Scale) -> Bool {
   0 <= small.range < ranges.size
     and are_nested(scale.sequence, ranges)
-    and curve.cell_at(scale.steps_at(position_for(scale.sequence, ranges, small.range)).start)
+    and scale.step_count == curve.width * curve.height
+    and curve.visits(scale.steps_at(position_for(scale.sequence, ranges, small.range)).start)
       == small.cell
 }
 
