@@ -1,9 +1,7 @@
 # Notes
 
 ## Open questions about the spec
-- **When is a range "too small for a cell"?** Taken to mean that it's shorter than one cell's share of the sequence. So it depends on the range's size alone, and a one-byte file is never drawn as a whole cell by luck.
-- **What makes a label rectangle "largest"?** Taken to mean its area. It may cover the range's children, since they're inside its region.
-- **May a child be listed before its parent?** Taken to mean no, so that regions in the caller's order can be drawn in turn. A list that has folders after their files, as `du` prints them, is refused with `parent_not_earlier` and has to be reordered first.
+None.
 
 ## Rules that must always hold
 1. The path visits every cell exactly once, and always steps to a cell that shares a side.
@@ -14,8 +12,14 @@
 6. The mappings agree with each other and with the picture: a position's cell leads back to that position, and is inside every region whose range has that position.
 7. Regions are compact, whatever the grid's proportions.
 8. A program that imports the package can be released, even if its own claims rest on the package's.
+9. A caption lies wholly inside its own range's region.
+10. No two captions overlap, or come closer than the gap.
+11. Every request for a caption is answered, and none is left out while one of its sizes has a free spot.
 
 ## Other rules that a user would notice
+- A range is small if it's shorter than one cell's share of the sequence, wherever it lies.
+- A label is the largest rectangle by area, and may cover the range's children.
+- A child that's listed before its parent, as `du` prints them, is refused with `parent_not_earlier`.
 - A region gets the cells whose middles fall inside its range. A cell that goes to no child still belongs to the parent, and one that goes to no range has no owner.
 - Cells show even runs of positions, except that a run's edge moves, by up to about half a cell, to keep a region's positions in its own cells.
 - A small range's cell is that of its middle position. Several may share it, and it may be in a sibling's region.
@@ -24,3 +28,10 @@
 - Of label rectangles with the same area, the widest wins, then the highest, and then the leftmost.
 - The path starts at the top left cell. It ends at the other end of the long side (the top, in a square), unless that side is odd and the short one is even. Then it ends elsewhere on the border.
 - An outline starts at the left end of its top edge, has a point only where it turns, and doesn't repeat its first point.
+- Requests for captions are settled in the order given, and a placed caption never moves. So adding requests at the end changes no earlier answer.
+- A spot is a rectangle of the size asked for, never turned or scaled, wholly inside the range's region. It may reach outside the label, and lie over the range's children.
+- A spot is free if at least the gap's number of whole columns, or of whole rows, lies between it and each caption placed so far. No gap is kept from a region's edge or the grid's.
+- A request takes the first of its sizes that has a free spot. Of those spots, it takes the one whose center is nearest to the center of the region's label, by exact distance in a straight line. Ties go to the highest, and then the leftmost.
+- A request that isn't placed takes no room. Its answer is `no_region` for a small range, `too_large` if none of its sizes has a spot, and otherwise `crowded_out`.
+- A negative gap fails the whole call. Otherwise the first request that has an index that isn't a range's, no sizes, or a side below 1 does, even if its range is small. If it has several faults, the index is named before a size, and an earlier size before a later one. Sizes and gaps have no upper limit.
+- Placing captions works on every grid, in time that doesn't depend on counting cells. Requests for 100,000 different ranges of a disk, on 3840 by 2160, take a few seconds at most, whether parents or children come first. A caller who asks for none pays nothing.
