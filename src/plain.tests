@@ -143,3 +143,16 @@ pub fn any_stretch(edit rng: random.Rng, curve: Curve) -> Span {
   start = rng.below(curve.cell_count() - size + 1)
   Span { start, end: start + size }
 }
+
+// A rectangle of any size inside a grid.
+pub fn any_rect(edit rng: random.Rng, grid: Rect) -> Rect {
+  (width, height) = (any_scale(edit rng, grid.width), any_scale(edit rng, grid.height))
+  (x, y) = (rng.below(grid.width - width + 1), rng.below(grid.height - height + 1))
+  Rect { x, y, width, height }
+}
+
+// If two rectangles have any cells in common, this is the top left one.
+pub fn share_a_cell(a: Rect, b: Rect) -> Bool {
+  cell = Cell { x: max(a.x, b.x), y: max(a.y, b.y) }
+  a.has(cell) and b.has(cell)
+}
