@@ -28,6 +28,9 @@ pub fn Rect.has(self, cell: Cell) -> Bool {
   @x <= cell.x < i128(@x) + @width and @y <= cell.y < i128(@y) + @height
 }
 
+// A width and a height, in cells.
+pub data Extent { width: Int, height: Int }
+
 pub spec fn share_side(a: Cell, b: Cell) -> Bool {
   (a.x == b.x and (a.y == b.y + 1 or b.y == a.y + 1))
     or (a.y == b.y and (a.x == b.x + 1 or b.x == a.x + 1))

@@ -3,7 +3,7 @@
 
 import random
 import ./curve { Curve }
-import ./geometry { Cell, Point, Rect, Span }
+import ./geometry { Cell, Extent, Point, Rect, Span }
 
 pub fn cells_of(curve: Curve, steps: Span) -> List<Cell> {
   List.filled_by(steps.size(), i => curve.cell_at(steps.start + i) else panic("a step has no cell"))
@@ -118,6 +118,22 @@ pub fn best_label_of_rects(rects: [Rect]) -> Rect? {
   }
 
   fitting.min_by(label_rank)
+}
+
+// Every rectangle of a size that's wholly among some cells.
+pub fn spots_in(cells: [Cell], size: Extent) -> List<Rect> {
+  cells
+    .map(cell => Rect { x: cell.x, y: cell.y, width: size.width, height: size.height })
+    .filter(spot => cells.count(cell => spot.has(cell)) == i128(size.width) * size.height)
+}
+
+// The spot whose center is nearest to the label's, then the highest, and then the leftmost.
+pub fn nearest_spot(spots: [Rect], label: Rect) -> Rect? {
+  spots.min_by(spot => {
+    across = i128(spot.x + (spot.x + spot.width)) - (label.x + (label.x + label.width))
+    down = i128(spot.y + (spot.y + spot.height)) - (label.y + (label.y + label.height))
+    (across * across + down * down, spot.y, spot.x)
+  })
 }
 
 // A number from 1 to `limit`, where each number of digits is about as likely as any other.

@@ -13,3 +13,23 @@ pub fn enclosing(a: Rect, b: Rect) -> Rect {
   (right, bottom) = (max(a.x + a.width, b.x + b.width), max(a.y + a.height, b.y + b.height))
   Rect { x, y, width: right - x, height: bottom - y }
 }
+
+// The cells that two overlapping rectangles share.
+pub fn intersection(a: Rect, b: Rect) -> Rect {
+  (x, y) = (max(a.x, b.x), max(a.y, b.y))
+  (right, bottom) = (min(a.x + a.width, b.x + b.width), min(a.y + a.height, b.y + b.height))
+  Rect { x, y, width: right - x, height: bottom - y }
+}
+
+// Cuts what's left of a rectangle, around a hole inside it, into four pieces. Some may be empty.
+// The first cuts go across the longer side, so that many holes don't leave long, thin strips.
+pub fn pieces_around(whole: Rect, hole: Rect) -> [Rect; 4] {
+  (right, bottom) = (hole.x + hole.width, hole.y + hole.height)
+  (beside, in_line) = if whole.width >= whole.height { (whole, hole) } else { (hole, whole) }
+  [
+    Rect { ..beside, x: whole.x, width: hole.x - whole.x },
+    Rect { ..beside, x: right, width: whole.x + whole.width - right },
+    Rect { ..in_line, y: whole.y, height: hole.y - whole.y },
+    Rect { ..in_line, y: bottom, height: whole.y + whole.height - bottom },
+  ]
+}

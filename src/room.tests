@@ -1,0 +1,62 @@
+import random
+import ./plain { any_rect, any_scale, any_stretch, cells_of, nearest_spot, share_a_cell, spots_in }
+import ./region { trace_region }
+
+fn obstacles_of(curve: Curve, rects: [Rect]) -> Obstacles {
+  var obstacles = Obstacles.new(Rect { x: 0, y: 0, width: curve.width, height: curve.height })
+  for rect in rects { obstacles.add(rect) }
+  obstacles
+}
+
+test "of spots that are as near, the highest wins, and then the leftmost" {
+  curve = Curve.new(4, 4)
+  room = Room.new(curve, Span { start: 0, end: 16 }, Rect { x: 0, y: 0, width: 4, height: 4 })
+  var taken = List<Rect>()
+  while room.best_spot(Extent { width: 1, height: 1 }, obstacles_of(curve, taken)) is some(spot) {
+    taken.push(spot)
+  }
+
+  expect taken.map(spot => "{spot.x}{spot.y}").join(" ")
+    == "11 21 12 22 10 20 01 31 02 32 13 23 00 30 03 33"
+}
+
+test "distances that a float would round to a tie are told apart" {
+  side = (1 << 31) - 1
+  (curve, middle, far) = (Curve.new(side, side), side / 2, 1_000_000_000)
+  grid = Rect { x: 0, y: 0, width: side, height: side }
+  room = Room.new(curve, Span { start: 0, end: side * side }, grid)
+
+  // Only the row that's `far` below the middle is free, and the one as far above it but for its
+  // middle cell.
+  taken = obstacles_of(curve, [
+    Rect { ..grid, height: middle - far },
+    Rect { x: middle, y: middle - far, width: 1, height: 1 },
+    Rect { ..grid, y: middle - far + 1, height: 2 * far - 1 },
+    Rect { ..grid, y: middle + far + 1, height: middle - far },
+  ])
+
+  expect room.best_spot(Extent { width: 1, height: 1 }, taken)
+    == Rect { x: middle, y: middle + far, width: 1, height: 1 }
+}
+
+type Side = Int where 1 <= it <= 16
+
+test "the best spot is the one that trying every cell finds" (
+  width: Side,
+  height: Side,
+  seed: u64,
+) {
+  var rng = random.new(seed)
+  curve = Curve.new(width, height)
+  steps = any_stretch(edit rng, curve)
+  label = trace_region(curve, 0, steps).label
+  room = Room.new(curve, steps, label)
+  taken = List.filled_by(rng.below(8), _ => any_rect(edit rng, Rect { x: 0, y: 0, width, height }))
+
+  for _ in 0..8 {
+    size = Extent { width: any_scale(edit rng, width), height: any_scale(edit rng, height) }
+    free = spots_in(cells_of(curve, steps), size)
+      .filter(spot => not taken.any(rect => share_a_cell(rect, spot)))
+    expect room.best_spot(size, obstacles_of(curve, taken)) == nearest_spot(free, label)
+  }
+}
