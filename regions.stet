@@ -3,6 +3,7 @@
 
 pub module
 
+import ./src/captions
 import ./src/curve
 import ./src/geometry
 import ./src/layout
@@ -15,7 +16,12 @@ pub type Region = region.Region
 pub type SmallRange = layout.SmallRange
 pub type Curve = curve.Curve
 
+pub type Request = captions.Request
+pub type Answer = captions.Answer
+pub type Caption = captions.Caption
+
 pub type Cell = geometry.Cell
+pub type Extent = geometry.Extent
 pub type Point = geometry.Point
 pub type Rect = geometry.Rect
 pub type Span = geometry.Span
@@ -23,3 +29,5 @@ pub type Span = geometry.Span
 pub type BadGrid = curve.BadGrid
 pub type BadSequence = layout.BadSequence
 pub type BadRange = ranges.BadRange
+pub type BadGap = captions.BadGap
+pub type BadRequest = captions.BadRequest

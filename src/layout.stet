@@ -2,6 +2,7 @@
 
 part proofs/layout
 
+import ./captions { Answer, BadGap, BadRequest, Request, answer_requests, check_requests }
 import ./curve { BadGrid, Curve }
 import ./geometry { Cell, Rect, Span, times_covered }
 import ./owners { Holding, Owners, can_precede, form_a_tree, is_owner }
@@ -178,6 +179,16 @@ pub fn Layout.range_at(self, cell: Cell) -> Int? {
   claim terminates
 
   @owners.at(try @curve.step_at(cell))
+}
+
+// Answers each request in turn, so the most important should come first. A caption gets the first
+// of its sizes that has a free spot in its region, as near to the center of the label as it can be.
+// At least `gap` columns or rows are left between any two captions.
+pub fn Layout.place_captions(self, requests: [Request], gap: Int = 0) -> List<Answer>
+    fails BadGap | BadRequest {
+  if gap < 0 { fail BadGap { gap } }
+  check_requests(requests, @regions.size + @small_ranges.size)
+  answer_requests(@curve, @regions, requests, gap)
 }
 
 // A scale that shows each range's positions in its own steps, if it's long enough to have any.

@@ -50,6 +50,11 @@ pub fn Room.best_spot(self, size: Extent, taken: Obstacles) -> Rect? {
   none
 }
 
+// Whether a size would have a spot if nothing were taken.
+pub fn Room.has_spot(self, size: Extent) -> Bool {
+  @best_spot(size, Obstacles.new(@bounds)) is not none
+}
+
 fn Room.obstacle_to(self, spot: Rect, taken: Obstacles) -> Rect? {
   if @walls.first_where(wall => overlap(wall, spot)) is some(wall) { return wall }
   taken.in_the_way_of(spot)

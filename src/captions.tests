@@ -1,0 +1,99 @@
+import ./geometry { Span }
+import ./layout { Layout }
+import ./ranges { Range }
+
+// README.md's example. Range 0 has the bottom two rows and the top left 2 by 2, which is range 1's.
+// Range 2 is small.
+fn map_a() -> Layout {
+  Layout.new(4, 4, Span { start: 0, end: 1600 }, [
+    Range { start: 0, end: 1200 },
+    Range { start: 0, end: 400, parent: 0 },
+    Range { start: 1195, end: 1200, parent: 0 },
+  ])
+}
+
+// Ranges 0 and 1 have the left and right halves, and range 2 has the top left 4 by 4.
+fn map_b() -> Layout {
+  Layout.new(8, 8, Span { start: 0, end: 64 }, [
+    Range { start: 0, end: 32 },
+    Range { start: 32, end: 64 },
+    Range { start: 0, end: 16, parent: 0 },
+  ])
+}
+
+fn ask(range: Int, sizes: [(Int, Int)]) -> Request {
+  Request { range, sizes: sizes.map(((width, height)) => Extent { width, height }) }
+}
+
+fn at(x: Int, y: Int, width: Int, height: Int, size: Int = 0) -> Answer {
+  :placed(Caption { rect: Rect { x, y, width, height }, size })
+}
+
+test "captions are centered on their labels, and a small range gets none" {
+  expect map_a().place_captions([ask(0, [(2, 1)]), ask(1, [(2, 1)]), ask(2, [(1, 1)])])
+    == [at(1, 2, 2, 1), at(0, 0, 2, 1), :no_region]
+}
+
+test "the first size that fits is used, even if it reaches outside the label" {
+  expect map_a().place_captions([ask(0, [(5, 1), (1, 3), (1, 1)])]) == [at(1, 1, 1, 3, size: 1)]
+}
+
+test "a request that's crowded out or too large takes no room" {
+  expect map_a().place_captions([
+    ask(0, [(2, 3)]),
+    ask(1, [(3, 1), (2, 2)]),
+    ask(0, [(3, 3)]),
+    ask(1, [(2, 2), (2, 1)]),
+  ]) == [at(0, 1, 2, 3), :crowded_out, :too_large, at(0, 0, 2, 1, size: 1)]
+}
+
+test "a child that comes first makes its parent give way" {
+  expect map_a().place_captions([ask(1, [(2, 2)]), ask(0, [(2, 3), (4, 1)])])
+    == [at(0, 0, 2, 2), at(0, 2, 4, 1, size: 1)]
+}
+
+test "the gap is kept from other ranges' captions, but not from an edge" {
+  requests = [ask(0, [(4, 2)]), ask(1, [(4, 2)]), ask(2, [(3, 2)])]
+  expect map_b().place_captions(requests) == [at(0, 3, 4, 2), at(4, 3, 4, 2), at(0, 1, 3, 2)]
+  expect map_b().place_captions(requests, gap: 1)
+    == [at(0, 3, 4, 2), at(4, 0, 4, 2), at(0, 0, 3, 2)]
+}
+
+test "the largest grid takes any gap" {
+  map = Layout.new(2_147_483_647, 2_147_483_647, Span { start: 0, end: 1 }, [
+    Range { start: 0, end: 1 },
+  ])
+
+  requests = List.filled(3, ask(0, [(1, 1)]))
+  middle = at(1073741823, 1073741823, 1, 1)
+  expect map.place_captions(requests, gap: 1_000_000_000)
+    == [middle, at(1073741823, 73741822, 1, 1), at(73741822, 1073741823, 1, 1)]
+  expect map.place_captions(requests, gap: Int.max_value()) == [middle, :crowded_out, :crowded_out]
+}
+
+test "the first request at fault fails the call" {
+  (good, flat, unknown) = (ask(0, [(1, 1)]), ask(2, [(1, 1), (0, 1)]), ask(3, [(1, 1)]))
+  expect map_a().place_captions([good, flat, unknown]) fails BadRequest.side_below_one(1, 1)
+  expect map_a().place_captions([good, unknown]) fails BadRequest.unknown_range(1)
+  expect map_a().place_captions([ask(-1, [])]) fails BadRequest.unknown_range(0)
+  expect map_a().place_captions([good, ask(2, []), unknown]) fails BadRequest.no_sizes(1)
+  expect map_a()
+    .place_captions([ask(0, [(1, Int.min_value()), (0, 0)])]) fails BadRequest.side_below_one(0, 0)
+}
+
+test "a negative gap fails the call, whatever is asked for" {
+  expect map_a().place_captions([], gap: -1) fails BadGap { gap: -1 }
+  expect map_a().place_captions([ask(3, [])], gap: -1) fails BadGap { gap: -1 }
+}
+
+test "an empty list and a huge size aren't failures" {
+  expect map_a().place_captions([]).is_empty()
+  expect map_a().place_captions([ask(0, [(Int.max_value(), Int.max_value())])]) == [:too_large]
+}
+
+test "a bad gap or request is put in words" {
+  expect "{BadGap { gap: -2 }}" == "the gap between captions can't be -2, since that's negative"
+  expect "{BadRequest.unknown_range(4)}" == "request 4 has an index that isn't a range's"
+  expect "{BadRequest.no_sizes(4)}" == "request 4 has no sizes"
+  expect "{BadRequest.side_below_one(4, 1)}" == "size 1 of request 4 has a side below 1"
+}
