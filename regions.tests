@@ -1,5 +1,8 @@
 import random
-import ./src/plain { any_curve, any_scale, best_label, cells_of, is_outline_of }
+import ./src/plain {
+  answers_by_trying, any_curve, any_scale, best_label, cells_of, is_covered_by, is_outline_of,
+  likely_spots, spots_in,
+}
 
 test "a disk's folders get regions, and a tiny file gets a cell to stand for it" {
   map = Layout.new(4, 4, Span { start: 0, end: 1600 }, [
@@ -357,4 +360,63 @@ test "in a sequence of any size, selecting a range selects its region" (seed: u6
     expect case.map.rects_of(case.given[region.range].span())
       == case.map.curve.rects_of(region.steps)
   }
+}
+
+// Requests for any of the ranges. Their sizes run from one cell to a little more than the label.
+fn Sample.any_requests(self, count: Int, edit rng: random.Rng) -> List<Request> {
+  if @given.is_empty() { return [] }
+  List.filled_by(count, _ => {
+    range = rng.below(@given.size)
+    label = @map.regions.first_where(region => region.range == range)?.label
+    (width, height) = (label?.width else 1, label?.height else 1)
+    sizes = List.filled_by(1 + rng.below(3), _ => Extent {
+      width: any_side(edit rng, width + width / 4 + 1),
+      height: any_side(edit rng, height + height / 4 + 1),
+    })
+
+    Request { range, sizes }
+  })
+}
+
+fn any_side(edit rng: random.Rng, limit: Int) -> Int {
+  if rng.below(3) == 0 { any_scale(edit rng, limit) } else { 1 + rng.below(limit) }
+}
+
+test "captions go where trying every cell puts them" (width: Side, height: Side, seed: u64) {
+  var rng = random.new(seed)
+  case = sample(width, height, seed)
+  requests = case.any_requests(30, edit rng)
+  gap = each(0, 1, 2 + rng.below(12))
+  expect case.map.place_captions(requests, gap)
+    == answers_by_trying(case.map, requests, gap, (region, size, _) => {
+      spots_in(case.cells(region.range), size)
+    })
+}
+
+test "on a grid of any size, captions go where trying every likely spot puts them" (seed: u64) {
+  var rng = random.new(seed)
+  curve = any_curve(edit rng)
+  case = large_sample(curve.width, curve.height, edit rng)
+  requests = case.any_requests(6, edit rng)
+  gap = any_scale(edit rng, max(curve.width, curve.height)) - 1
+  expect case.map.place_captions(requests, gap)
+    == answers_by_trying(case.map, requests, gap, (region, size, placed) => {
+      rects = curve.rects_of(region.steps)
+      likely_spots(region, size, placed, gap).filter(spot => is_covered_by(spot, rects))
+    })
+}
+
+test "adding requests at the end changes no earlier answer" (width: Side, height: Side, seed: u64) {
+  var rng = random.new(seed)
+  case = sample(width, height, seed)
+  requests = case.any_requests(20, edit rng)
+  (gap, count) = (rng.below(3), rng.below(requests.size + 1))
+  expect case.map.place_captions(requests[..count], gap)
+    == case.map.place_captions(requests, gap)[..count]
+}
+
+test "any requests are answered or refused, without a panic" (requests: List<Request>, gap: Int) {
+  map = Layout.new(5, 3, Span { start: 0, end: 9 }, [Range { start: 1, end: 9 }])
+  answers = map.place_captions(requests, gap) catch _ { return }
+  expect answers.size == requests.size
 }

@@ -2,8 +2,11 @@
 // that has too many cells, patch by patch.
 
 import random
+import ./captions { Answer, Caption, Request }
 import ./curve { Curve }
 import ./geometry { Cell, Extent, Point, Rect, Span }
+import ./layout { Layout }
+import ./region { Region }
 
 pub fn cells_of(curve: Curve, steps: Span) -> List<Cell> {
   List.filled_by(steps.size(), i => curve.cell_at(steps.start + i) else panic("a step has no cell"))
@@ -133,6 +136,78 @@ pub fn nearest_spot(spots: [Rect], label: Rect) -> Rect? {
     across = i128(spot.x + (spot.x + spot.width)) - (label.x + (label.x + label.width))
     down = i128(spot.y + (spot.y + spot.height)) - (label.y + (label.y + label.height))
     (across * across + down * down, spot.y, spot.x)
+  })
+}
+
+// Whether at least `gap` whole columns, or whole rows, lie between two rectangles.
+pub fn keep_the_gap(a: Rect, b: Rect, gap: Int) -> Bool {
+  columns = max(a.x, b.x) - min(a.x + a.width, b.x + b.width)
+  rows = max(a.y, b.y) - min(a.y + a.height, b.y + b.height)
+  columns >= gap or rows >= gap
+}
+
+// Answers requests by trying every spot that `spots_of` lists. That's given the region, the size
+// and the captions so far.
+pub fn answers_by_trying(
+  map: Layout,
+  requests: [Request],
+  gap: Int,
+  spots_of: fn(Region, Extent, [Rect]) -> List<Rect>,
+) -> List<Answer> {
+  var answers = List<Answer>(), placed = List<Rect>()
+  for request in requests {
+    var answer = Answer.no_region
+    if map.regions.first_where(region => region.range == request.range) is some(region) {
+      answer = :too_large
+      for i, size in request.sizes {
+        spots = spots_of(region, size, placed)
+        if not spots.is_empty() { answer = :crowded_out }
+        free = spots.filter(spot => placed.all(other => keep_the_gap(spot, other, gap)))
+        rect = nearest_spot(free, region.label) else continue
+        answer = :placed(Caption { rect, size: i })
+        placed.push(rect)
+        break
+      }
+    }
+
+    answers.push(answer)
+  }
+
+  answers
+}
+
+// For a region that has too many cells, the spots that could be the best. Along each axis, such a
+// spot is centered on the label, or else it's stopped by an edge or by the gap around a caption.
+pub fn likely_spots(region: Region, size: Extent, placed: [Rect], gap: Int) -> List<Rect> {
+  label = region.label
+  xs = likely_starts(
+    size.width,
+    Span { start: label.x, end: label.x + label.width },
+    region.outline.map(point => point.x)
+      + placed.flat_map(rect => [rect.x - gap, rect.x + rect.width + gap]),
+  )
+
+  ys = likely_starts(
+    size.height,
+    Span { start: label.y, end: label.y + label.height },
+    region.outline.map(point => point.y)
+      + placed.flat_map(rect => [rect.y - gap, rect.y + rect.height + gap]),
+  )
+
+  xs.flat_map(x => ys.map(y => Rect { x, y, width: size.width, height: size.height }))
+}
+
+fn likely_starts(length: Int, label: Span, edges: [Int]) -> List<Int> {
+  centered = (label.start + label.end - length) / 2
+  Set.of(edges.flat_map(edge => [edge, edge - length]) + [centered - 1, centered, centered + 1])
+    .keys()
+}
+
+// Whether some rectangles that don't overlap cover all of a spot.
+pub fn is_covered_by(spot: Rect, rects: [Rect]) -> Bool {
+  spot.width * spot.height == rects.sum(rect => {
+    max(0, min(spot.x + spot.width, rect.x + rect.width) - max(spot.x, rect.x))
+      * max(0, min(spot.y + spot.height, rect.y + rect.height) - max(spot.y, rect.y))
   })
 }
 
