@@ -1,0 +1,102 @@
+// Places captions for 100,000 ranges, on a screen-sized grid and on the largest one, and checks the
+// screen's cell by cell. It prints how long each took.
+
+import random
+import regions { Answer, Cell, Extent, Layout, Range, Rect, Request, Span }
+
+const range_count = 100_000
+
+// A folder with `count` ranges in all, counting itself. It shares those out among up to `fan_out`
+// children, and a range that has none is a file.
+// allow(may-not-terminate): a child's count is at most half of its parent's, or is 1.
+fn add_folder(
+  edit ranges: List<Range>,
+  edit rng: random.Rng,
+  parent: Int?,
+  count: Int,
+  fan_out: Int,
+) {
+  start = ranges.last()?.end else 0
+  folder = ranges.size
+  ranges.push(Range { start, end: start, parent })
+  if count == 1 {
+    ranges[folder].end += 1 + rng.below(1 << (30 + rng.below(4)))
+    return
+  }
+
+  children = min(fan_out, count - 1)
+  for child in 0..children {
+    add_folder(edit ranges, edit rng, folder, (count - 1 + child) / children, fan_out)
+  }
+
+  ranges[folder].end = ranges[ranges.size - 1].end
+}
+
+fn disk(width: Int, height: Int, fan_out: Int) -> (Layout, List<Range>) {
+  var ranges = List<Range>(), rng = random.new(1)
+  add_folder(edit ranges, edit rng, none, range_count, fan_out)
+  (Layout.new(width, height, ranges[0].span(), ranges), ranges)
+}
+
+// A name on one line, on two, and shortened. A folder's letters are large, so if its files come
+// first, it has to search all of its region.
+fn request_for(ranges: [Range], range: Int, zoom: Int) -> Request {
+  is_folder = ranges.get(range + 1)?.parent == range
+  letter = if is_folder { 12 * zoom } else { zoom }
+  letters = 4 + range * 7 % 9
+  Request {
+    range,
+    sizes: [
+      Extent { width: letters * letter, height: 2 * letter },
+      Extent { width: letters / 2 * letter, height: 4 * letter },
+      Extent { width: 2 * letter, height: 2 * letter },
+    ],
+  }
+}
+
+// Each caption is painted along with the gap on its right and below it, so no cell may be painted
+// twice.
+fn check_cells(map: Layout, requests: [Request], answers: [Answer], gap: Int) {
+  steps = Map.of(map.regions, region => (region.range, region.steps))
+  stride = map.curve.width + gap
+  var is_painted = List.filled(stride * (map.curve.height + gap), false)
+  for i, answer in answers {
+    :placed(caption) = answer else continue
+    rect = caption.rect
+    for y in rect.y..rect.y + rect.height + gap {
+      for x in rect.x..rect.x + rect.width + gap {
+        if is_painted[y * stride + x] { panic("two captions are too close") }
+        is_painted[y * stride + x] = true
+        if not rect.has(Cell { x, y }) { continue }
+        step = map.curve.step_at(Cell { x, y }) else panic("a caption leaves the grid")
+        if not steps[requests[i].range].has(step) { panic("a caption leaves its region") }
+      }
+    }
+  }
+}
+
+fn run(width: Int, height: Int, fan_out: Int, gap: Int) {
+  (map, ranges) = disk(width, height, fan_out)
+  var requests = List.filled_by(ranges.size, range => request_for(ranges, range, width / 3840))
+  for order in ["parents", "children"] {
+    started = Clock.monotonic()
+    answers = map.place_captions(requests, gap)
+    took = Clock.monotonic() - started
+    placed = answers.count(answer => answer is :placed(_))
+    Console.print(
+      "{width} by {height}, {fan_out} to a folder, gap {gap}, {order} first: {placed} placed in {took}"
+    )
+
+    if answers.size != requests.size { panic("a request wasn't answered") }
+    if width == 3840 { check_cells(map, requests, answers, gap) }
+    requests.reverse()
+  }
+}
+
+fn main() {
+  run(3840, 2160, fan_out: 2, gap: 0)
+  run(3840, 2160, fan_out: 10, gap: 1)
+  run(3840, 2160, fan_out: 300, gap: 100)
+  run(3840, 2160, fan_out: range_count, gap: 0)
+  run((1 << 31) - 1, (1 << 31) - 2, fan_out: 10, gap: 1000)
+}
