@@ -4,6 +4,7 @@
 import markup
 import regions { Layout, Region, SmallRange, Span }
 import ./disk { Entry, disk_size, sample_disk }
+import ./names { Name, place_names }
 
 fn points_of(region: Region) -> Text {
   region.outline.map(point => "{point.x},{point.y}").join(" ")
@@ -28,19 +29,25 @@ fn dot(small: SmallRange, entry: Entry) -> Html {
     """
 }
 
-// Centers the name in the label rectangle, as large as fits. A letter is about 0.6 of its height
-// wide.
-fn caption(region: Region, entry: Entry) -> Html {
-  (width, height) = (F64(region.label.width), F64(region.label.height))
-  (x, y) = (F64(region.label.x) + width / 2.0, F64(region.label.y) + height / 2.0)
-  size = min(0.9 * width / (0.6 * F64(entry.path.size)), 0.6 * height)
+// Centers each line in its share of the rectangle.
+fn caption(name: Name) -> Html {
+  line_height = name.rect.height / name.lines.size
+  x = F64(name.rect.x) + F64(name.rect.width) / 2.0
+  var lines = List<Html>()
+  for i, line in name.lines {
+    y = F64(name.rect.y) + (F64(i) + 0.5) * F64(line_height)
+    lines.push("""
+      <text x="{x}" y="{y}">{line}</text>
+      """)
+  }
+
   """
-    <text x="{x}" y="{y}" font-size="{size.to_fixed(2)}">{entry.path}</text>
+    <g class="{name.kind}" font-size="{line_height}">{lines}</g>
     """
 }
 
 fn draw(map: Layout, entries: [Entry]) -> Html {
-  var fills = List<Html>(), borders = List<Html>(), captions = List<Html>()
+  var fills = List<Html>(), borders = List<Html>()
   for region in map.regions {
     entry = entries[region.range]
     match entry.kind {
@@ -48,22 +55,20 @@ fn draw(map: Layout, entries: [Entry]) -> Html {
         fills.push(border(region, "hsl({entry.hue} 70% 86%)", 0.0))
         borders.push(border(region, "none", 0.5))
       }
-      :album => {
-        borders.push(border(region, "none", 0.2))
-        captions.push(caption(region, entry))
-      }
+      :album => borders.push(border(region, "none", 0.2))
       :file => fills.push(file_shape(region, entry))
     }
   }
 
   dots = map.small_ranges.map(small => dot(small, entries[small.range]))
+  captions = place_names(map, entries).map(caption)
   (width, height) = (map.curve.width, map.curve.height)
   """
     <svg xmlns="http://www.w3.org/2000/svg" viewBox="-1 -1 {width + 2} {height + 2}">
     <rect width="{width}" height="{height}" fill="#eef0f2"/>
     {fills}{dots}
     <g pointer-events="none">{borders}
-    <g font-family="sans-serif" text-anchor="middle" dominant-baseline="central" fill="#112">{captions}</g></g>
+    <g font-family="monospace" text-anchor="middle" dominant-baseline="central" fill="#112">{captions}</g></g>
     </svg>
     """
 }
