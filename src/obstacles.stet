@@ -1,10 +1,12 @@
 // A growing set of rectangles, which can find one that's in the way without looking at the rest.
 
+import ./block { is_in_largest_grid, max_side }
 import ./geometry { Rect }
-import ./rects { enclosing, overlap }
+import ./rects { encloses, enclosing, overlap, share_cells }
 
 // The rectangles are all in one grid.
 pub type Obstacles { grid: Rect, tree: Tree }
+  claim is_in_largest_grid(@grid) and @tree.is_sound()
 
 // Each node stands for a part of the grid, and keeps the first rectangle that came to it. Later
 // ones go on to the half of that part that has their middle. So whatever order they come in, the
@@ -14,14 +16,69 @@ type Tree = empty | node(Node)
 // `bounds` encloses all of the rectangles in the node and under it.
 type Node { rect: Rect, bounds: Rect, low: Tree = :empty, high: Tree = :empty }
 
-pub fn Obstacles.new(grid: Rect) -> Obstacles { Obstacles { grid, tree: :empty } }
+// Whether any of the rectangles shares a cell with a spot.
+pub spec fn Obstacles.blocks(self, spot: Rect) -> Bool { @tree.blocks(spot) }
 
-pub fn Obstacles.add(edit self, rect: Rect) { @tree.add(rect, @grid) }
+spec fn Tree.blocks(self, spot: Rect) -> Bool {
+  self is :node(node)
+    and (share_cells(node.rect, spot) or node.low.blocks(spot) or node.high.blocks(spot))
+}
+
+spec fn Tree.is_sound(self) -> Bool {
+  :node(node) = self else return true
+  is_in_largest_grid(node.rect)
+    and is_in_largest_grid(node.bounds)
+    and node.low.is_sound()
+    and node.high.is_sound()
+    and every spot: Rect {
+      if @blocks(spot) { share_cells(node.bounds, spot) }
+    }
+}
+
+internal fn Obstacles.new(grid: Rect) -> Obstacles {
+  proved require is_in_largest_grid(grid)
+  claim every spot: Rect { not result.blocks(spot) }
+
+  Obstacles { grid, tree: :empty }
+}
+
+internal fn Obstacles.add(edit self, rect: Rect) {
+  proved require is_in_largest_grid(rect)
+  claim never panics except ["deep recursion"]
+  claim terminates
+  claim every spot: Rect {
+    @blocks(spot) == ((old self).blocks(spot) or share_cells(rect, spot))
+  }
+
+  @tree.add(rect, @grid)
+}
 
 // Returns any one of the rectangles that share a cell with `spot`, or none if none does.
-pub fn Obstacles.in_the_way_of(self, spot: Rect) -> Rect? { @tree.in_the_way_of(spot) }
+internal fn Obstacles.in_the_way_of(self, spot: Rect) -> Rect? {
+  proved require is_in_largest_grid(spot)
+  claim never panics except ["deep recursion"]
+  claim terminates
+  claim (result is not none) == @blocks(spot)
+  claim if result is some(rect) {
+    is_in_largest_grid(rect) and share_cells(rect, spot) and every other: Rect {
+      if share_cells(rect, other) { @blocks(other) }
+    }
+  }
+
+  @tree.in_the_way_of(spot)
+}
 
 fn Tree.add(edit self, rect: Rect, part: Rect) {
+  proved require @is_sound() and is_in_largest_grid(rect)
+  proved require 0 <= part.x <= part.x + part.width <= max_side
+    and 0 <= part.y <= part.y + part.height <= max_side
+  claim never panics except ["deep recursion"]
+  claim terminates
+  claim @is_sound()
+  claim every spot: Rect {
+    @blocks(spot) == ((old self).blocks(spot) or share_cells(rect, spot))
+  }
+
   :node(node) = edit self else {
     self = :node(Node { rect, bounds: rect })
     return
@@ -48,6 +105,16 @@ fn halves_of(part: Rect) -> (Rect, Rect) {
 }
 
 fn Tree.in_the_way_of(self, spot: Rect) -> Rect? {
+  proved require @is_sound() and is_in_largest_grid(spot)
+  claim never panics except ["deep recursion"]
+  claim terminates
+  claim (result is not none) == @blocks(spot)
+  claim if result is some(rect) {
+    is_in_largest_grid(rect) and share_cells(rect, spot) and every other: Rect {
+      if share_cells(rect, other) { @blocks(other) }
+    }
+  }
+
   :node(node) = self else return none
   if not overlap(node.bounds, spot) { return none }
   if overlap(node.rect, spot) { return node.rect }

@@ -2,6 +2,17 @@
 
 import ./geometry { Rect }
 
+pub spec fn share_cells(a: Rect, b: Rect) -> Bool {
+  a.x < b.x + b.width and b.x < a.x + a.width and a.y < b.y + b.height and b.y < a.y + a.height
+}
+
+pub spec fn encloses(outer: Rect, inner: Rect) -> Bool {
+  outer.x <= inner.x
+    and inner.x + inner.width <= outer.x + outer.width
+    and outer.y <= inner.y
+    and inner.y + inner.height <= outer.y + outer.height
+}
+
 // Whether two rectangles share a cell.
 pub fn overlap(a: Rect, b: Rect) -> Bool {
   a.x < b.x + b.width and b.x < a.x + a.width and a.y < b.y + b.height and b.y < a.y + a.height
