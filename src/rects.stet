@@ -1,5 +1,6 @@
 // Arithmetic on rectangles that are inside a grid, whose sides are too short to overflow.
 
+import ./block { is_in_largest_grid }
 import ./geometry { Rect }
 
 pub spec fn share_cells(a: Rect, b: Rect) -> Bool {
@@ -11,6 +12,12 @@ pub spec fn encloses(outer: Rect, inner: Rect) -> Bool {
     and inner.x + inner.width <= outer.x + outer.width
     and outer.y <= inner.y
     and inner.y + inner.height <= outer.y + outer.height
+}
+
+// Whether a rectangle has a spot's top left cell.
+pub spec fn has_corner(corners: Rect, spot: Rect) -> Bool {
+  corners.x <= spot.x < corners.x + corners.width
+    and corners.y <= spot.y < corners.y + corners.height
 }
 
 // Whether two rectangles share a cell.
@@ -34,7 +41,21 @@ pub fn intersection(a: Rect, b: Rect) -> Rect {
 
 // Cuts what's left of a rectangle, around a hole inside it, into four pieces. Some may be empty.
 // The first cuts go across the longer side, so that many holes don't leave long, thin strips.
-pub fn pieces_around(whole: Rect, hole: Rect) -> [Rect; 4] {
+internal fn pieces_around(whole: Rect, hole: Rect) -> [Rect; 4] {
+  proved require is_in_largest_grid(whole) and is_in_largest_grid(hole) and encloses(whole, hole)
+  claim never panics
+  claim every piece in result {
+    piece.width >= 0 and piece.height >= 0 and encloses(whole, piece)
+  }
+
+  claim result.sum(piece => piece.width * piece.height)
+    == whole.width * whole.height - hole.width * hole.height
+  claim every spot: Rect {
+    if has_corner(whole, spot) {
+      has_corner(hole, spot) or any piece in result { has_corner(piece, spot) }
+    }
+  }
+
   (right, bottom) = (hole.x + hole.width, hole.y + hole.height)
   (beside, in_line) = if whole.width >= whole.height { (whole, hole) } else { (hole, whole) }
   [

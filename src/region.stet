@@ -74,10 +74,15 @@ spec fn is_best_label(curve: Curve, steps: Span, label: Rect) -> Bool {
   }
 }
 
-spec fn is_inside(curve: Curve, steps: Span, rect: Rect) -> Bool {
+pub spec fn is_inside(curve: Curve, steps: Span, rect: Rect) -> Bool {
   rect.width >= 1 and rect.height >= 1 and every x in rect.x..rect.x + rect.width {
     every y in rect.y..rect.y + rect.height { curve.covers(steps, x, y) }
   }
+}
+
+pub spec fn is_in_grid(curve: Curve, rect: Rect) -> Bool {
+  0 <= rect.x < rect.x + rect.width <= curve.width
+    and 0 <= rect.y < rect.y + rect.height <= curve.height
 }
 
 internal fn trace_region(curve: Curve, range: Int, steps: Span) -> Region {

@@ -1,25 +1,105 @@
 // Finds the free spot in a region that's nearest to the center of its label.
 
+part proofs/room
+
+import ./block { is_in_largest_grid, max_side }
 import ./curve { Curve }
-import ./geometry { Extent, Rect, Span }
+import ./geometry { Cell, Extent, Rect, Span, times_covered }
 import ./obstacles { Obstacles }
-import ./rects { enclosing, intersection, overlap, pieces_around }
+import ./rects {
+  encloses, enclosing, has_corner, intersection, overlap, pieces_around, share_cells,
+}
+import ./region { is_in_grid, is_inside }
 
 // A region, as the box around it and the walls that cover the rest of that box.
-pub type Room { bounds: Rect, walls: List<Rect>, label: Rect }
+pub type Room { bounds: Rect, walls: List<Rect>, pub readonly label: Rect }
+  claim is_in_largest_grid(@bounds) and is_in_largest_grid(@label)
+  claim every wall in @walls { is_in_largest_grid(wall) }
 
 // Some spots that haven't been ruled out, as the rectangle that their top left cells fill. `spot`
 // is the best of them.
 data Candidates { corners: Rect, spot: Rect, distance: i128 }
 
-pub fn Room.new(curve: Curve, steps: Span, label: Rect) -> Room {
+// Whether a rectangle has the size, and is wholly inside the room.
+pub spec fn Room.fits(self, spot: Rect, size: Extent) -> Bool {
+  has_size(spot, size) and @holds(spot)
+}
+
+pub spec fn has_size(spot: Rect, size: Extent) -> Bool {
+  spot.width == size.width and spot.height == size.height
+}
+
+pub spec fn Room.holds(self, spot: Rect) -> Bool {
+  spot.width >= 1
+    and spot.height >= 1
+    and encloses(@bounds, spot)
+    and every wall in @walls { not share_cells(wall, spot) }
+}
+
+// Whether the center of `a` is nearer to the label's than that of `b` is. If they're as near, the
+// higher wins, and then the one further left.
+pub spec fn is_better_spot(a: Rect, b: Rect, label: Rect) -> Bool {
+  (from_a, from_b) = (remoteness(a, label), remoteness(b, label))
+  if from_a != from_b { from_a < from_b } else if a.y != b.y { a.y < b.y } else { a.x < b.x }
+}
+
+// By Pythagoras, this is the square of twice the distance between two centers.
+spec fn remoteness(spot: Rect, label: Rect) -> Int {
+  across = (2 * spot.x + spot.width) - (2 * label.x + label.width)
+  down = (2 * spot.y + spot.height) - (2 * label.y + label.height)
+  across * across + down * down
+}
+
+internal fn Room.new(curve: Curve, steps: Span, label: Rect) -> Room {
+  proved require is_inside(curve, steps, label)
+  claim never panics except ["deep recursion"]
+  claim terminates
+  claim result.label == label
+  claim every spot: Rect { result.holds(spot) == is_inside(curve, steps, spot) }
+
+  bounds = bounds_of(curve, steps, label)
+  room = Room { bounds, walls: walls_within(bounds, curve, steps), label }
+  prove every spot: Rect { room.holds(spot) == is_inside(curve, steps, spot) } by {
+    walls_leave_the_region(room, curve, steps, spot)
+  }
+
+  room
+}
+
+fn bounds_of(curve: Curve, steps: Span, label: Rect) -> Rect {
+  proved require is_inside(curve, steps, label)
+  claim never panics except ["deep recursion"]
+  claim terminates
+  claim is_box_around(result, curve, steps)
+
+  proof region.inside_is_in_the_grid(curve, steps, label)
+  rects = curve.rects_of(steps)
+  prove every rect in rects { is_in_grid(curve, rect) } by {
+    rects_stay_in_the_grid(curve, steps, rects, rect)
+  }
+
   var bounds = label
-  for rect in curve.rects_of(steps) { bounds = enclosing(bounds, rect) }
+  for i, rect in rects {
+    invariant is_in_grid(curve, bounds) and every done in rects[..i] { encloses(bounds, done) }
+
+    bounds = enclosing(bounds, rect)
+  }
+
+  bounds
+}
+
+// The path's other cells are those before the region's steps, and those after them.
+fn walls_within(bounds: Rect, curve: Curve, steps: Span) -> List<Rect> {
+  proved require is_in_grid(curve, bounds)
+  claim never panics except ["deep recursion"]
+  claim terminates
+  claim every wall in result { is_in_largest_grid(wall) }
+  claim are_walls_of(result, bounds, curve, steps)
 
   var walls = curve.rects_of(Span { start: 0, end: steps.start })
   walls.append(curve.rects_of(Span { start: steps.end, end: curve.cell_count() }))
   walls.retain(wall => overlap(wall, bounds))
-  Room { bounds, walls, label }
+  walls
 }
 
 // Returns the best spot of a size that's in the room and overlaps nothing that's taken.
@@ -27,7 +107,17 @@ pub fn Room.new(curve: Curve, steps: Span, label: Rect) -> Room {
 // It tries the best spot that hasn't been ruled out. If something is in the way, that rules out a
 // whole rectangle of others with it. So the time depends on how much is in the way, and not on how
 // many cells there are.
-pub fn Room.best_spot(self, size: Extent, taken: Obstacles) -> Rect? {
+internal fn Room.best_spot(self, size: Extent, taken: Obstacles) -> Rect? {
+  proved require size.width >= 1 and size.height >= 1
+  claim never panics except ["deep recursion"]
+  claim terminates
+  claim if result is some(best) { @fits(best, size) and not taken.blocks(best) }
+  claim every spot: Rect {
+    if @fits(spot, size) and not taken.blocks(spot) {
+      result is some(best) and not is_better_spot(spot, best, @label)
+    }
+  }
+
   if size.width > @bounds.width or size.height > @bounds.height { return none }
 
   var queue = Heap<Candidates>()
@@ -37,25 +127,103 @@ pub fn Room.best_spot(self, size: Extent, taken: Obstacles) -> Rect? {
     height: @bounds.height - size.height + 1,
   }
 
-  queue.push(Candidates.new(everywhere, size, @label), comes_first)
+  @offer(edit queue, everywhere, size)
   while queue.pop(comes_first) is some(Candidates { corners, spot, .. }) {
-    obstacle = @obstacle_to(spot, taken) else return spot
-    for piece in pieces_around(corners, intersection(corners, corners_blocked_by(obstacle, size))) {
-      if piece.width > 0 and piece.height > 0 {
-        queue.push(Candidates.new(piece, size, @label), comes_first)
-      }
+    invariant is_queue(queue.items(), self, size)
+    invariant every other: Rect {
+      if @fits(other, size) and not taken.blocks(other) { is_queued(queue.items(), other) }
     }
+
+    decreases spot_count(queue.items())
+
+    obstacle = @obstacle_to(spot, taken) else return spot
+    @offer_around(edit queue, corners, obstacle, size)
   }
 
   none
 }
 
+// Queues the spots whose top left cells are in a rectangle, but for those that overlap an obstacle.
+fn Room.offer_around(
+  self,
+  edit queue: Heap<Candidates>,
+  corners: Rect,
+  obstacle: Rect,
+  size: Extent,
+) {
+  proved require is_queue(queue.items(), self, size) and keeps_in_bounds(corners, self, size)
+  proved require is_in_largest_grid(obstacle) and any spot: Rect {
+    has_size(spot, size) and has_corner(corners, spot) and share_cells(obstacle, spot)
+  }
+
+  claim never panics
+  claim is_queue(queue.items(), self, size)
+  claim spot_count(queue.items()) < spot_count((old queue).items()) + corners.width * corners.height
+  claim every spot: Rect {
+    if is_queued((old queue).items(), spot)
+        or (has_size(spot, size)
+          and has_corner(corners, spot)
+          and not share_cells(obstacle, spot)) {
+      is_queued(queue.items(), spot)
+    }
+  }
+
+  hole = intersection(corners, corners_blocked_by(obstacle, size))
+  pieces = pieces_around(corners, hole)
+  for i, piece in pieces {
+    invariant is_queue(queue.items(), self, size)
+    invariant spot_count(queue.items())
+      == spot_count((old queue).items()) + pieces[..i].sum(done => done.width * done.height)
+    invariant every spot: Rect {
+      if is_queued((old queue).items(), spot)
+          or (any done in pieces[..i] { has_corner(done, spot) }) {
+        is_queued(queue.items(), spot)
+      }
+    }
+
+    @offer(edit queue, piece, size)
+  }
+}
+
+// Queues the spots whose top left cells are in a rectangle, unless it's empty.
+fn Room.offer(self, edit queue: Heap<Candidates>, corners: Rect, size: Extent) {
+  proved require is_queue(queue.items(), self, size) and keeps_in_bounds(corners, self, size)
+  claim never panics
+  claim is_queue(queue.items(), self, size)
+  claim spot_count(queue.items())
+    == spot_count((old queue).items()) + corners.width * corners.height
+  claim every spot: Rect {
+    if is_queued((old queue).items(), spot) or has_corner(corners, spot) {
+      is_queued(queue.items(), spot)
+    }
+  }
+
+  if corners.width > 0 and corners.height > 0 {
+    queue.push(Candidates.new(corners, size, @label), comes_first)
+  }
+}
+
 // Whether a size would have a spot if nothing were taken.
-pub fn Room.has_spot(self, size: Extent) -> Bool {
+internal fn Room.has_spot(self, size: Extent) -> Bool {
+  proved require size.width >= 1 and size.height >= 1
+  claim never panics except ["deep recursion"]
+  claim terminates
+  claim result == any spot: Rect { @fits(spot, size) }
+
   @best_spot(size, Obstacles.new(@bounds)) is not none
 }
 
 fn Room.obstacle_to(self, spot: Rect, taken: Obstacles) -> Rect? {
+  proved require spot.width >= 1 and spot.height >= 1 and encloses(@bounds, spot)
+  claim never panics except ["deep recursion"]
+  claim terminates
+  claim if result is none { @holds(spot) and not taken.blocks(spot) }
+  claim if result is some(obstacle) {
+    is_in_largest_grid(obstacle) and share_cells(obstacle, spot) and every other: Rect {
+      if share_cells(obstacle, other) { not @holds(other) or taken.blocks(other) }
+    }
+  }
+
   if @walls.first_where(wall => overlap(wall, spot)) is some(wall) { return wall }
   taken.in_the_way_of(spot)
 }
@@ -71,6 +239,12 @@ fn corners_blocked_by(obstacle: Rect, size: Extent) -> Rect {
 }
 
 fn Candidates.new(corners: Rect, size: Extent, label: Rect) -> Candidates {
+  proved require is_in_largest_grid(corners) and is_in_largest_grid(label)
+  proved require 1 <= size.width <= max_side - (corners.x + corners.width - 1)
+  proved require 1 <= size.height <= max_side - (corners.y + corners.height - 1)
+  claim never panics
+  claim result.corners == corners and result.has_its_best(size, label)
+
   // Where a spot can't be centered exactly, rounding down settles the tie.
   x = label.x + (label.width - size.width).floor_div(2)
   y = label.y + (label.height - size.height).floor_div(2)
@@ -81,13 +255,26 @@ fn Candidates.new(corners: Rect, size: Extent, label: Rect) -> Candidates {
     height: size.height,
   }
 
+  prove every other: Rect {
+    if has_corner(corners, other) and has_size(other, size) {
+      not is_better_spot(other, spot, label)
+    }
+  } by {
+    the_nearest_starts_are_best(corners, spot, other, label)
+  }
+
   Candidates { corners, spot, distance: squared_distance(spot, label) }
 }
 
 // The square of the distance between two centers. It's in half cells, so that it's a whole number.
 fn squared_distance(a: Rect, b: Rect) -> i128 {
+  proved require is_in_largest_grid(a) and is_in_largest_grid(b)
+  claim never panics
+  claim result == remoteness(a, b)
+
   across = i128(2 * (a.x - b.x) + a.width - b.width)
   down = i128(2 * (a.y - b.y) + a.height - b.height)
+  prove -(1 << 33) <= across <= 1 << 33 and -(1 << 33) <= down <= 1 << 33
   across * across + down * down
 }
 

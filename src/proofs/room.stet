@@ -1,0 +1,147 @@
+// Why a room has just its region's cells, and why the search finds the best spot. Each free spot
+// stays among the queue's candidates, so none can be better than the first one in the queue.
+
+part of room
+
+spec fn is_box_around(bounds: Rect, curve: Curve, steps: Span) -> Bool {
+  is_in_grid(curve, bounds) and every cell: Cell {
+    if curve.covers(steps, cell.x, cell.y) { bounds.has(cell) }
+  }
+}
+
+spec fn are_walls_of(walls: [Rect], bounds: Rect, curve: Curve, steps: Span) -> Bool {
+  every cell: Cell {
+    if bounds.has(cell) {
+      curve.covers(steps, cell.x, cell.y) == every wall in walls { not wall.has(cell) }
+    }
+  }
+}
+
+proof fn rects_stay_in_the_grid(curve: Curve, steps: Span, rects: [Rect], rect: Rect) {
+  require rects.has(rect) and is_in_largest_grid(rect)
+  require every cell: Cell {
+    times_covered(rects, cell) == Int(curve.covers(steps, cell.x, cell.y))
+  }
+
+  claim is_in_grid(curve, rect)
+
+  prove times_covered(rects, Cell { x: rect.x + rect.width - 1, y: rect.y + rect.height - 1 }) > 0
+}
+
+proof fn walls_leave_the_region(room: Room, curve: Curve, steps: Span, spot: Rect) {
+  require is_box_around(room.bounds, curve, steps)
+    and are_walls_of(room.walls, room.bounds, curve, steps)
+  claim room.holds(spot) == is_inside(curve, steps, spot)
+
+  if is_inside(curve, steps, spot) {
+    region.inside_is_in_the_grid(curve, steps, spot)
+    prove room.bounds.has(Cell { x: spot.x, y: spot.y })
+    prove room.bounds.has(Cell { x: spot.x + spot.width - 1, y: spot.y + spot.height - 1 })
+    prove every wall in room.walls { not share_cells(wall, spot) } by {
+      cell = Cell { x: max(wall.x, spot.x), y: max(wall.y, spot.y) }
+      prove if share_cells(wall, spot) { wall.has(cell) and curve.covers(steps, cell.x, cell.y) }
+    }
+  }
+
+  if room.holds(spot) {
+    prove every x in spot.x..spot.x + spot.width {
+      every y in spot.y..spot.y + spot.height { curve.covers(steps, x, y) }
+    } by {
+      prove room.bounds.has(Cell { x, y })
+      prove every wall in room.walls { not wall.has(Cell { x, y }) }
+    }
+  }
+}
+
+// Whether a spot is inside the room's box, wherever its top left cell is among the corners.
+spec fn keeps_in_bounds(corners: Rect, room: Room, size: Extent) -> Bool {
+  1 <= size.width <= room.bounds.width
+    and 1 <= size.height <= room.bounds.height
+    and corners.width >= 0
+    and corners.height >= 0
+    and room.bounds.x <= corners.x
+    and room.bounds.y <= corners.y
+    and corners.x + corners.width + size.width - 1 <= room.bounds.x + room.bounds.width
+    and corners.y + corners.height + size.height - 1 <= room.bounds.y + room.bounds.height
+}
+
+spec fn Candidates.has_its_best(self, size: Extent, label: Rect) -> Bool {
+  has_corner(@corners, @spot)
+    and has_size(@spot, size)
+    and @distance == remoteness(@spot, label)
+    and every other: Rect {
+      if has_corner(@corners, other) and has_size(other, size) {
+        not is_better_spot(other, @spot, label)
+      }
+    }
+}
+
+spec fn is_queue(items: [Candidates], room: Room, size: Extent) -> Bool {
+  is_heap(items, comes_first) and every item in items {
+    keeps_in_bounds(item.corners, room, size) and item.has_its_best(size, room.label)
+  }
+}
+
+spec fn is_queued(items: [Candidates], spot: Rect) -> Bool {
+  any item in items { has_corner(item.corners, spot) }
+}
+
+// Each pass of the search rules out at least one of these.
+spec fn spot_count(items: [Candidates]) -> Int {
+  claim if every item in items { item.corners.width >= 0 and item.corners.height >= 0 } {
+    result >= 0
+  }
+
+  items.sum(item => item.corners.width * item.corners.height)
+}
+
+// Along one axis, a start is the nearest to centered that's in `low..=high`, and the first of
+// those.
+spec fn is_nearest_start(start: Int, low: Int, high: Int, length: Int, center: Int) -> Bool {
+  low <= start <= high
+    and (start == low or 2 * start + length <= center)
+    and (start == high or 2 * start + length >= center - 1)
+}
+
+proof fn other_starts_are_no_nearer(
+  start: Int,
+  other: Int,
+  low: Int,
+  high: Int,
+  length: Int,
+  center: Int,
+) {
+  require is_nearest_start(start, low, high, length, center) and low <= other <= high
+
+  spec (off, other_off) = (2 * start + length - center, 2 * other + length - center)
+  claim off * off <= other_off * other_off
+  claim if other < start { off * off < other_off * other_off }
+}
+
+// The two axes don't affect each other.
+proof fn the_nearest_starts_are_best(corners: Rect, spot: Rect, other: Rect, label: Rect) {
+  spec (right, bottom) = (corners.x + corners.width - 1, corners.y + corners.height - 1)
+
+  require is_nearest_start(spot.x, corners.x, right, spot.width, 2 * label.x + label.width)
+  require is_nearest_start(spot.y, corners.y, bottom, spot.height, 2 * label.y + label.height)
+  require has_corner(corners, other) and other.width == spot.width and other.height == spot.height
+
+  claim not is_better_spot(other, spot, label)
+
+  other_starts_are_no_nearer(
+    spot.x,
+    other.x,
+    corners.x,
+    right,
+    spot.width,
+    2 * label.x + label.width,
+  )
+  other_starts_are_no_nearer(
+    spot.y,
+    other.y,
+    corners.y,
+    bottom,
+    spot.height,
+    2 * label.y + label.height,
+  )
+}
