@@ -3,8 +3,9 @@
 import ./curve { Curve }
 import ./geometry { Extent, Rect }
 import ./obstacles { Obstacles }
-import ./region { Region }
-import ./room { Room }
+import ./rects { share_cells }
+import ./region { Region, are_in_order, inside_is_in_the_grid, is_in_grid, is_inside }
+import ./room { Room, has_size, is_better_spot }
 
 // Asks for one caption in the region of the range with this index. Its sizes come best first.
 pub data Request { range: Int, sizes: List<Extent> }
@@ -42,7 +43,119 @@ BadRequest is Shown {
   }
 }
 
+pub spec fn is_valid(request: Request, range_count: Int) -> Bool {
+  0 <= request.range < range_count and request.sizes.size >= 1 and have_cells(request.sizes)
+}
+
+spec fn have_cells(sizes: [Extent]) -> Bool {
+  every size in sizes { size.width >= 1 and size.height >= 1 }
+}
+
+// Whether a fault names the first request that has any, and the first thing that's wrong with it.
+pub spec fn is_first_fault(fault: BadRequest, requests: [Request], range_count: Int) -> Bool {
+  i = match fault {
+    :unknown_range(at) | :no_sizes(at) | :side_below_one(at, _) => at
+  }
+
+  request = requests.get(i) else return false
+  is_known = 0 <= request.range < range_count
+  (every earlier in requests[..i] { is_valid(earlier, range_count) }) and match fault {
+    :unknown_range(_) => not is_known
+    :no_sizes(_) => is_known and request.sizes.size == 0
+    :side_below_one(_, j) => is_known
+      and request.sizes.get(j) is some(size)
+      and min(size.width, size.height) < 1
+      and have_cells(request.sizes[..j])
+  }
+}
+
+// Whether each request has the answer that the rules give it, after those that come before it.
+pub spec fn are_right(
+  answers: [Answer],
+  requests: [Request],
+  gap: Int,
+  curve: Curve,
+  regions: [Region],
+) -> Bool {
+  answers.size == requests.size and every i, answer in answers {
+    is_right(answer, requests[i], answers[..i], gap, curve, regions)
+  }
+}
+
+spec fn is_right(
+  answer: Answer,
+  request: Request,
+  earlier: [Answer],
+  gap: Int,
+  curve: Curve,
+  regions: [Region],
+) -> Bool {
+  opaque
+
+  (answer is :no_region) == (every region in regions { region.range != request.range })
+    and every region in regions {
+      if region.range == request.range {
+        is_right_in(answer, request.sizes, earlier, gap, curve, region)
+      }
+    }
+}
+
+spec fn is_right_in(
+  answer: Answer,
+  sizes: [Extent],
+  earlier: [Answer],
+  gap: Int,
+  curve: Curve,
+  region: Region,
+) -> Bool {
+  // Every free spot of every size loses to the caption, so there are none if there's no caption.
+  (every i, size in sizes {
+    every spot: Rect {
+      if is_spot(spot, size, curve, region) and is_free(spot, earlier, gap) {
+        answer is :placed(caption)
+          and (caption.size < i
+            or (caption.size == i and not is_better_spot(spot, caption.rect, region.label)))
+      }
+    }
+  })
+    and match answer {
+      :placed(caption) => sizes.get(caption.size) is some(size)
+        and is_spot(caption.rect, size, curve, region)
+        and is_free(caption.rect, earlier, gap)
+      :crowded_out => any_has_a_spot(sizes, curve, region)
+      :too_large => not any_has_a_spot(sizes, curve, region)
+      :no_region => false
+    }
+}
+
+spec fn is_spot(rect: Rect, size: Extent, curve: Curve, region: Region) -> Bool {
+  has_size(rect, size) and is_inside(curve, region.steps, rect)
+}
+
+spec fn any_has_a_spot(sizes: [Extent], curve: Curve, region: Region) -> Bool {
+  any size in sizes {
+    any spot: Rect { is_spot(spot, size, curve, region) }
+  }
+}
+
+spec fn is_free(spot: Rect, earlier: [Answer], gap: Int) -> Bool {
+  every answer in earlier {
+    if answer is :placed(caption) { are_apart(spot, caption.rect, gap) }
+  }
+}
+
+// Whether at least `gap` whole columns, or whole rows, lie between two rectangles.
+spec fn are_apart(a: Rect, b: Rect, gap: Int) -> Bool {
+  a.x + a.width + gap <= b.x
+    or b.x + b.width + gap <= a.x
+    or a.y + a.height + gap <= b.y
+    or b.y + b.height + gap <= a.y
+}
+
 pub fn check_requests(requests: [Request], range_count: Int) fails BadRequest {
+  claim succeeds == every request in requests { is_valid(request, range_count) }
+  claim if fails fault { is_first_fault(fault, requests, range_count) }
+
   for i, request in requests {
     if not (0 <= request.range < range_count) { fail :unknown_range(i) }
     if request.sizes.is_empty() { fail :no_sizes(i) }
@@ -52,45 +165,106 @@ pub fn check_requests(requests: [Request], range_count: Int) fails BadRequest {
   }
 }
 
+spec fn can_be_searched(curve: Curve, regions: [Region]) -> Bool {
+  are_in_order(regions) and every region in regions { is_inside(curve, region.steps, region.label) }
+}
+
 internal fn answer_requests(
   curve: Curve,
   regions: [Region],
   requests: [Request],
   gap: Int,
 ) -> List<Answer> {
-  grid = Rect { x: 0, y: 0, width: curve.width, height: curve.height }
-  var answers = List<Answer>(), taken = Obstacles.new(grid)
-  for request in requests {
-    answer: Answer = match find_region(regions, request.range) {
-      some(region) => answer_in(Room.new(curve, region.steps, region.label), request.sizes, taken)
-      none => :no_region
-    }
+  proved require can_be_searched(curve, regions)
+  proved require gap >= 0 and every request in requests { have_cells(request.sizes) }
+  claim never panics except ["deep recursion"]
+  claim terminates
+  claim are_right(result, requests, gap, curve, regions)
 
-    if answer is :placed(caption) { taken.add(with_margin(caption.rect, gap, grid)) }
-    answers.push(answer)
+  var board = Board.new(curve, gap)
+  for i, request in requests {
+    invariant board.curve == curve and board.gap == gap
+    invariant are_right(board.answers, requests[..i], gap, curve, regions)
+
+    board.record(board.answer(request, regions))
   }
 
-  answers
+  board.answers
+}
+
+// The answers so far, and the cells that their captions keep from later ones.
+type Board { curve: Curve, gap: Int, answers: List<Answer>, taken: Obstacles }
+  claim @gap >= 0 and every spot: Rect {
+    if is_in_grid(@curve, spot) { @taken.blocks(spot) == not is_free(spot, @answers, @gap) }
+  }
+
+fn Board.new(curve: Curve, gap: Int) -> Board {
+  proved require gap >= 0
+
+  grid = Rect { x: 0, y: 0, width: curve.width, height: curve.height }
+  Board { curve, gap, answers: [], taken: Obstacles.new(grid) }
+}
+
+fn Board.answer(self, request: Request, regions: [Region]) -> Answer {
+  proved require can_be_searched(@curve, regions) and have_cells(request.sizes)
+  claim never panics except ["deep recursion"]
+  claim terminates
+  claim is_right(result, request, @answers, @gap, @curve, regions)
+  claim if result is :placed(caption) { is_in_grid(@curve, caption.rect) }
+
+  region = find_region(regions, request.range) else return :no_region
+  prove every spot: Rect {
+    if is_inside(@curve, region.steps, spot) { is_in_grid(@curve, spot) }
+  } by {
+    inside_is_in_the_grid(@curve, region.steps, spot)
+  }
+
+  room = Room.new(@curve, region.steps, region.label)
+  for i, size in request.sizes {
+    invariant every tried in request.sizes[..i] {
+      every spot: Rect {
+        if is_spot(spot, tried, @curve, region) { @taken.blocks(spot) }
+      }
+    }
+
+    if room.best_spot(size, @taken) is some(rect) { return :placed(Caption { rect, size: i }) }
+  }
+
+  if request.sizes.any(size => room.has_spot(size)) { :crowded_out } else { :too_large }
+}
+
+fn Board.record(edit self, answer: Answer) {
+  proved require if answer is :placed(caption) { is_in_grid(@curve, caption.rect) }
+  claim @answers == old @answers + [answer] and @curve == old @curve and @gap == old @gap
+
+  if answer is :placed(caption) { @taken.add(with_margin(caption.rect, @gap, @curve)) }
+  @answers.push(answer)
 }
 
 fn find_region(regions: [Region], range: Int) -> read Region? {
+  proved require are_in_order(regions)
+  claim never panics
+  claim if result is some(found) { regions.has(found) and found.range == range }
+  claim every region in regions {
+    if region.range == range { result == region }
+  }
+
   region = try regions.get(regions.partition_point(region => region.range < range))
   if region.range == range { region } else { none }
 }
 
-fn answer_in(room: Room, sizes: [Extent], taken: Obstacles) -> Answer {
-  for i, size in sizes {
-    if room.best_spot(size, taken) is some(rect) { return :placed(Caption { rect, size: i }) }
+// The cells of the grid that a caption keeps from later ones: its own, and those in the gap.
+fn with_margin(rect: Rect, gap: Int, curve: Curve) -> Rect {
+  proved require gap >= 0 and is_in_grid(curve, rect)
+  claim never panics
+  claim is_in_grid(curve, result)
+  claim every spot: Rect {
+    if is_in_grid(curve, spot) { share_cells(result, spot) == not are_apart(spot, rect, gap) }
   }
 
-  if sizes.any(size => room.has_spot(size)) { :crowded_out } else { :too_large }
-}
-
-// The cells of the grid that a caption keeps from later ones: its own, and those in the gap.
-fn with_margin(rect: Rect, gap: Int, grid: Rect) -> Rect {
   (left, top) = (min(gap, rect.x), min(gap, rect.y))
-  right = min(gap, grid.width - rect.x - rect.width)
-  bottom = min(gap, grid.height - rect.y - rect.height)
+  right = min(gap, curve.width - rect.x - rect.width)
+  bottom = min(gap, curve.height - rect.y - rect.height)
   Rect {
     x: rect.x - left,
     y: rect.y - top,

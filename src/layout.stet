@@ -2,7 +2,10 @@
 
 part proofs/layout
 
-import ./captions { Answer, BadGap, BadRequest, Request, answer_requests, check_requests }
+import ./captions {
+  Answer, BadGap, BadRequest, Request, answer_requests, are_right, check_requests, is_first_fault,
+  is_valid,
+}
 import ./curve { BadGrid, Curve }
 import ./geometry { Cell, Rect, Span, times_covered }
 import ./owners { Holding, Owners, can_precede, form_a_tree, is_owner }
@@ -10,7 +13,7 @@ import ./ranges {
   BadRange, Range, are_nested, are_siblings_apart, check_nesting, check_siblings, is_ancestor,
   is_true_of, only_ancestors_overlap, overlap,
 }
-import ./region { Region, is_drawn_right, trace_region }
+import ./region { Region, are_in_order, is_drawn_right, is_inside, trace_region }
 import ./scale { Count, Scale, has_middle_of, is_measurable, shares_lie_as_their_spans_do }
 
 // A range that's shorter than one cell's share of the sequence, and the cell that stands for it.
@@ -26,6 +29,7 @@ pub type Layout {
   owners: Owners,
 }
   claim @scale.step_count == @curve.width * @curve.height
+  claim are_in_order(@regions) and every region in @regions { is_drawn_right(@curve, region) }
 
 pub data BadSequence { sequence: Span }
 
@@ -76,6 +80,10 @@ pub fn Layout.new(width: Int, height: Int, sequence: Span, ranges: [Range]) -> L
         and result.small_ranges.count(small => small.range == i)
           == Int(not fills_a_cell(range, sequence, width * height))
     }
+  }
+
+  claim if succeeds {
+    result.regions.size + result.small_ranges.size == ranges.size
   }
 
   claim if succeeds {
@@ -186,6 +194,15 @@ pub fn Layout.range_at(self, cell: Cell) -> Int? {
 // At least `gap` columns or rows are left between any two captions.
 pub fn Layout.place_captions(self, requests: [Request], gap: Int = 0) -> List<Answer>
     fails BadGap | BadRequest {
+  spec range_count = @regions.size + @small_ranges.size
+
+  claim never panics except ["deep recursion"]
+  claim terminates
+  claim succeeds == (gap >= 0 and every request in requests { is_valid(request, range_count) })
+  claim if fails BadGap(bad) { bad.gap == gap and gap < 0 }
+  claim if fails BadRequest(fault) { gap >= 0 and is_first_fault(fault, requests, range_count) }
+  claim if succeeds { are_right(result, requests, gap, @curve, @regions) }
+
   if gap < 0 { fail BadGap { gap } }
   check_requests(requests, @regions.size + @small_ranges.size)
   answer_requests(@curve, @regions, requests, gap)

@@ -23,6 +23,12 @@ pub data Region {
   label: Rect,
 }
 
+pub spec fn are_in_order(regions: [Region]) -> Bool {
+  every j in 0..regions.size {
+    every i in 0..j { regions[i].range < regions[j].range }
+  }
+}
+
 pub spec fn is_drawn_right(curve: Curve, region: Region) -> Bool {
   opaque
 

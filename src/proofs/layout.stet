@@ -13,12 +13,6 @@ spec fn has_its_share(region: Region, ranges: [Range], scale: Scale) -> Bool {
     and region.steps == scale.share_of(ranges[region.range].span())
 }
 
-spec fn are_in_order(regions: [Region]) -> Bool {
-  every j in 0..regions.size {
-    every i in 0..j { regions[i].range < regions[j].range }
-  }
-}
-
 spec fn keep_their_order(small_ranges: [SmallRange]) -> Bool {
   every j in 0..small_ranges.size {
     every i in 0..j { small_ranges[i].range < small_ranges[j].range }
