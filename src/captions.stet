@@ -1,5 +1,7 @@
 // Places captions in their regions, in the order asked for, so that none collide.
 
+part proofs/captions
+
 import ./curve { Curve }
 import ./geometry { Extent, Rect }
 import ./obstacles { Obstacles }

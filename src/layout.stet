@@ -1,13 +1,13 @@
 // Puts the path, the scale and the ranges together.
 
-part proofs/layout
+part proofs/layout, proofs/placing
 
 import ./captions {
   Answer, BadGap, BadRequest, Request, answer_requests, are_right, check_requests, is_first_fault,
   is_valid,
 }
 import ./curve { BadGrid, Curve }
-import ./geometry { Cell, Rect, Span, times_covered }
+import ./geometry { Cell, Extent, Rect, Span, times_covered }
 import ./owners { Holding, Owners, can_precede, form_a_tree, is_owner }
 import ./ranges {
   BadRange, Range, are_nested, are_siblings_apart, check_nesting, check_siblings, is_ancestor,
