@@ -11,7 +11,7 @@ stet new "$work/user" tool empty
 cd "$work/user"
 stet add "$package" local/regions
 cat > src/main.stet <<'END'
-import local/regions { Cell, Curve, Layout, Range, Span }
+import local/regions { Cell, Curve, Extent, Layout, Range, Request, Span }
 
 must only panic explicitly
 
@@ -41,10 +41,23 @@ fn uses_the_path(curve: Curve, cell: Cell, steps: Span) -> Bool {
     and curve.rects_of(steps).all(rect => rect.width >= 1)
 }
 
+fn uses_the_captions(map: Layout, requests: [Request], gap: Int) -> Bool {
+  claim never panics except ["deep recursion"]
+  claim result
+
+  answers = map.place_captions(requests, gap) catch _ { return true }
+  answers.size == requests.size
+    and answers.all(answer => if answer is :placed(caption) { caption.rect.width >= 1 } else { true })
+}
+
 fn main() {
   map = lay_out(5, 100)
   (cell, span) = (Cell { x: 1, y: 2 }, Span { start: 3, end: 9 })
-  Console.print("{uses_the_lookups(map, cell, span) and uses_the_path(map.curve, cell, span)}")
+  request = Request { range: 0, sizes: [Extent { width: 2, height: 1 }] }
+  is_right = uses_the_lookups(map, cell, span)
+    and uses_the_path(map.curve, cell, span)
+    and uses_the_captions(map, [request], 1)
+  Console.print("{is_right}")
 }
 END
 stet release
