@@ -1,6 +1,6 @@
 # regions
 
-Folds a long ordered sequence, such as a disk's contents, a recording or a block of addresses, into a rectangle of any proportions along a Hilbert-style path. You give it nested ranges and a grid's size. It gives each range a compact region with an outline and a label rectangle, and maps between cells and positions.
+Folds a long ordered sequence, such as a disk's contents, a recording or a block of addresses, into a rectangle of any proportions along a Hilbert-style path. You give it nested ranges and a grid's size. It gives each range a compact region with an outline and a label rectangle, maps between cells and positions, and can place captions so that none collide.
 
 Add it to a Stet program with `stet add PATH/TO/THIS/FOLDER local/regions`, and then:
 
@@ -37,7 +37,7 @@ photos/notes.txt is in cell 3,2
 cell 1,1 is bytes 200 to 300, in photos/raw
 ```
 
-demo/ draws a whole disk as an SVG picture, and is a good program to start from:
+demo/ draws a whole disk as an SVG picture, with names for its folders, its albums and the files that have room, and is a good program to start from:
 
     stet build demo/main.stet -o tmp/demo && tmp/demo 151 90 > tmp/disk.svg
 
@@ -53,9 +53,53 @@ A `Span` or a `Range` includes its start and not its end. A range is known by it
 | `.positions_at(cell)` | The span of positions that a cell shows. |
 | `.range_at(cell)` | The innermost range whose region has the cell. |
 | `.rects_of(positions)` | A few rectangles that cover the cells of any span, as for a selection. |
+| `.place_captions(requests, gap = 0)` | An answer for each request, as described under Captions. It fails with `BadGap` if the gap is negative, and otherwise with `BadRequest` at the first request that has an index that isn't a range's, no sizes, or a side below 1. |
 | `.curve`, or `Curve.new(width, height)` | The path alone, with `cell_at(step)`, `step_at(cell)`, `rects_of(steps)` and `cell_count()`. |
 
 A lookup returns none for what's outside the grid or the sequence. Nothing is stored for each cell, so a lookup takes logarithmic time, and a grid can be huge. A million ranges on a 4K screen's pixels take about a second.
+
+## Captions
+A parent's label may cover its children's. To name several levels at once, ask the layout to place captions. List your requests with the most important first, and each one's sizes, in cells, with the best first.
+
+```stet
+import local/regions { Extent, Layout, Range, Request, Span }
+
+fn main() {
+  names = ["photos", "photos/raw"]
+  map = Layout.new(8, 8, Span { start: 0, end: 64 }, [
+    Range { start: 0, end: 32 },
+    Range { start: 0, end: 16, parent: 0 },
+  ])
+
+  requests = [
+    Request { range: 0, sizes: [Extent { width: 4, height: 2 }] },
+    Request { range: 1, sizes: [Extent { width: 6, height: 1 }, Extent { width: 3, height: 2 }] },
+  ]
+
+  for i, answer in map.place_captions(requests, gap: 1) {
+    name = names[requests[i].range]
+    match answer {
+      :placed(at) => Console.print("{name}: size {at.size} at {at.rect.x},{at.rect.y}")
+      :no_region | :too_large | :crowded_out => Console.print("{name} goes in the legend")
+    }
+  }
+}
+```
+```text
+photos: size 0 at 0,3
+photos/raw: size 1 at 0,0
+```
+
+A *spot* is a rectangle of the size asked for, wholly inside the range's region. It's *free* if at least `gap` whole columns, or whole rows, lie between it and each earlier caption. Each request in turn takes the first of its sizes that has a free spot. Of those spots, it takes the one whose center is nearest to the label's, then the highest, and then the leftmost.
+
+| Answer | Meaning |
+|-|-|
+| `placed(caption)` | The caption's `rect`, and the index of the `size` that it has. |
+| `no_region` | The range is a small one. |
+| `too_large` | None of the sizes has a spot, even with no other captions. |
+| `crowded_out` | Some size has a spot, but none has a free one. |
+
+A request's time depends on how many captions it has to look past, and not on the number of cells. Requests for 100,000 ranges of a disk, on a 4K screen's pixels, take about half a second in either order. But thousands of captions that all want the same place each look past the rest: 3,000 in one region take about a second, and 10,000 take twelve.
 
 ## What's proved
 These hold for every grid, sequence and list of ranges.
@@ -87,16 +131,24 @@ These hold for every grid, sequence and list of ranges.
 - `range_at` gives the innermost region that has a cell, and none only if no region has it.
 - `Layout.rects_of` covers each cell that shows any of the positions once, and no others.
 
+**Captions**
+- `place_captions` refuses the input that the table of calls rules out, and accepts all the rest. A failure names the gap, or the first request at fault and what's wrong with it. The call comes to an end, without a panic.
+- Each request gets just the answer that's described under Captions: the size, the spot, or the reason that it has none.
+- A caption lies wholly inside its own range's region.
+- No two captions overlap, or come closer than the gap.
+- Every request is answered, and none is left out while one of its sizes has a free spot.
+- Adding requests at the end changes no earlier answer.
+
 The proofs take it that memory and the stack don't run out, and that Stet's standard library, such as its sorts, does what it says. Nothing is proved about time or memory, or about the demo.
 
-Your own claims can rest on those of the package's functions. Your release then proves them again, which takes about 20 s the first time. `must not panic` can't be used on code that calls `Layout.new` or `rects_of`, since their recursion has no proved depth. Write `claim never panics except ["deep recursion"]` there.
+Your own claims can rest on those of the package's functions. Your release then proves them again, which takes about 20 s the first time. `must not panic` can't be used on code that calls `Layout.new`, `rects_of` or `place_captions`, since their recursion has no proved depth. Write `claim never panics except ["deep recursion"]` there.
 
 ## What's only tested
 - The box around a region is at most three times as long as it has to be, which is tighter than what's proved. That's tested on random stretches in grids of every size. The worst one that a search has found is 2.83 times.
 - A square whose side is a power of two gets Hilbert's own curve.
-- `Curve.rects_of` gives at most three rectangles for each binary digit of the number of cells. Its recursion is the only one, and is some 60 calls deep at most.
+- `Curve.rects_of` gives at most three rectangles for each binary digit of the number of cells. Its recursion is some 60 calls deep at most. The only other recursion is in the tree of placed captions, which is about as deep.
 - The wording of a failure.
 - Cells show even runs of positions wherever no region's edge has moved them.
-- A program that imports the package can be released. test/importer.sh tries the example above, and test/importer_claims.sh a program with claims of its own.
+- A program that imports the package can be released. test/importer.sh tries the examples above, and test/importer_claims.sh a program with claims of its own.
 
-Most of what's proved is tested too, against slow versions: cell by cell on small grids, and by rectangles on grids and sequences of any size. test/large.stet runs a million ranges, the largest grid, and ranges nested 100,000 deep, and prints how long each took.
+Most of what's proved is tested too, against slow versions: cell by cell on small grids, and by rectangles on grids and sequences of any size. test/large.stet runs a million ranges, the largest grid, and ranges nested 100,000 deep, and prints how long each took. test/captions.stet does the same for 100,000 captions.

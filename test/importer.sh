@@ -1,19 +1,26 @@
 #!/bin/sh
-# Follows README.md as a user would: adds the package to a new program, and releases the example.
+# Follows README.md as a user would: adds the package to a new program, and releases each example.
 set -eu
 
 package=$PWD
 work=$(mktemp -d)
 trap 'rm -rf "$work"' EXIT
 
-# Prints README.md's block of code in some language.
-readme_block() { sed -n "/^\`\`\`$1\$/,/^\`\`\`\$/p" "$package/README.md" | sed '1d;$d'; }
+# Prints README.md's nth block of code in some language.
+readme_block() {
+  awk -v language="$1" -v n="$2" '
+    /^```/ { is_wanted = $0 == "```" language && ++seen == n; next }
+    is_wanted
+  ' "$package/README.md"
+}
 
 stet new "$work/user" tool empty
 cd "$work/user"
 stet add "$package" local/regions
-readme_block stet > src/main.stet
-stet release
+for example in 1 2; do
+  readme_block stet $example > src/main.stet
+  stet release
 
-readme_block text > expected.txt
-out/main | diff expected.txt -
+  readme_block text $example > expected.txt
+  out/main | diff expected.txt -
+done
