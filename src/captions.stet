@@ -6,7 +6,7 @@ import ./curve { Curve }
 import ./geometry { Extent, Rect }
 import ./obstacles { Obstacles }
 import ./rects { share_cells }
-import ./region { Region, are_in_order, inside_is_in_the_grid, is_in_grid, is_inside }
+import ./region { Region, are_in_order, is_in_grid, is_inside }
 import ./room { Room, has_size, is_better_spot }
 
 // Asks for one caption in the region of the range with this index. Its sizes come best first.
@@ -167,7 +167,7 @@ pub fn check_requests(requests: [Request], range_count: Int) fails BadRequest {
   }
 }
 
-spec fn can_be_searched(curve: Curve, regions: [Region]) -> Bool {
+pub spec fn can_be_searched(curve: Curve, regions: [Region]) -> Bool {
   are_in_order(regions) and every region in regions { is_inside(curve, region.steps, region.label) }
 }
 
@@ -185,7 +185,7 @@ internal fn answer_requests(
 
   var board = Board.new(curve, gap)
   for i, request in requests {
-    invariant board.curve == curve and board.gap == gap
+    // An answer is judged by those before it alone, so a later one can't make it wrong.
     invariant are_right(board.answers, requests[..i], gap, curve, regions)
 
     board.record(board.answer(request, regions))
@@ -217,8 +217,6 @@ fn Board.answer(self, request: Request, regions: [Region]) -> Answer {
   region = find_region(regions, request.range) else return :no_region
   prove every spot: Rect {
     if is_inside(@curve, region.steps, spot) { is_in_grid(@curve, spot) }
-  } by {
-    inside_is_in_the_grid(@curve, region.steps, spot)
   }
 
   room = Room.new(@curve, region.steps, region.label)

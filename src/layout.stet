@@ -3,8 +3,8 @@
 part proofs/layout, proofs/placing
 
 import ./captions {
-  Answer, BadGap, BadRequest, Request, answer_requests, are_right, check_requests, is_first_fault,
-  is_valid,
+  Answer, BadGap, BadRequest, Request, answer_requests, are_right, can_be_searched, check_requests,
+  is_first_fault, is_valid,
 }
 import ./curve { BadGrid, Curve }
 import ./geometry { Cell, Extent, Rect, Span, times_covered }
@@ -29,7 +29,7 @@ pub type Layout {
   owners: Owners,
 }
   claim @scale.step_count == @curve.width * @curve.height
-  claim are_in_order(@regions) and every region in @regions { is_drawn_right(@curve, region) }
+  claim can_be_searched(@curve, @regions)
 
 pub data BadSequence { sequence: Span }
 

@@ -72,7 +72,6 @@ fn bounds_of(curve: Curve, steps: Span, label: Rect) -> Rect {
   claim terminates
   claim is_box_around(result, curve, steps)
 
-  proof region.inside_is_in_the_grid(curve, steps, label)
   rects = curve.rects_of(steps)
   prove every rect in rects { is_in_grid(curve, rect) } by {
     rects_stay_in_the_grid(curve, steps, rects, rect)

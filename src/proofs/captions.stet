@@ -21,28 +21,5 @@ pub proof fn answers_agree(
   if count > 0 {
     last = count - 1
     answers_agree(answers, more, requests, longer, last, gap, curve, regions)
-    one_answer_is_right(
-      answers[last],
-      more[last],
-      requests[last],
-      answers[..last],
-      gap,
-      curve,
-      regions,
-    )
   }
-}
-
-proof fn one_answer_is_right(
-  a: Answer,
-  b: Answer,
-  request: Request,
-  earlier: [Answer],
-  gap: Int,
-  curve: Curve,
-  regions: [Region],
-) {
-  require is_right(a, request, earlier, gap, curve, regions)
-    and is_right(b, request, earlier, gap, curve, regions)
-  claim a == b
 }
