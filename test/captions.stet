@@ -1,8 +1,8 @@
-// Places captions for 100,000 ranges, on a screen-sized grid and on the largest one, and checks the
-// screen's cell by cell. It prints how long each took.
+// Places captions for 100,000 ranges, on a screen-sized grid and on the largest one, and checks
+// that the screen's stay in their regions and apart. It prints how long each took.
 
 import random
-import regions { Answer, Cell, Extent, Layout, Range, Rect, Request, Span }
+import regions { Answer, Extent, Layout, Range, Rect, Request, Span }
 
 const range_count = 100_000
 
@@ -54,22 +54,27 @@ fn request_for(ranges: [Range], range: Int, zoom: Int) -> Request {
   }
 }
 
+fn shared_area(a: Rect, b: Rect) -> Int {
+  max(0, min(a.x + a.width, b.x + b.width) - max(a.x, b.x))
+    * max(0, min(a.y + a.height, b.y + b.height) - max(a.y, b.y))
+}
+
 // Each caption is painted along with the gap on its right and below it, so no cell may be painted
 // twice.
-fn check_cells(map: Layout, requests: [Request], answers: [Answer], gap: Int) {
+fn check_captions(map: Layout, requests: [Request], answers: [Answer], gap: Int) {
   steps = Map.of(map.regions, region => (region.range, region.steps))
   stride = map.curve.width + gap
   var is_painted = List.filled(stride * (map.curve.height + gap), false)
   for i, answer in answers {
     :placed(caption) = answer else continue
     rect = caption.rect
+    inside = map.curve.rects_of(steps[requests[i].range]).sum(part => shared_area(part, rect))
+    if inside != rect.area() { panic("a caption leaves its region") }
+
     for y in rect.y..rect.y + rect.height + gap {
       for x in rect.x..rect.x + rect.width + gap {
         if is_painted[y * stride + x] { panic("two captions are too close") }
         is_painted[y * stride + x] = true
-        if not rect.has(Cell { x, y }) { continue }
-        step = map.curve.step_at(Cell { x, y }) else panic("a caption leaves the grid")
-        if not steps[requests[i].range].has(step) { panic("a caption leaves its region") }
       }
     }
   }
@@ -88,7 +93,7 @@ fn run(width: Int, height: Int, fan_out: Int, gap: Int) {
     )
 
     if answers.size != requests.size { panic("a request wasn't answered") }
-    if width == 3840 { check_cells(map, requests, answers, gap) }
+    if width == 3840 { check_captions(map, requests, answers, gap) }
     requests.reverse()
   }
 }
