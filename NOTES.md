@@ -1,7 +1,7 @@
 # Notes
 
 ## Open questions about the spec
-None.
+- Should a caption keep an old place that's no longer wholly inside its range's region? The ticket "Keep captions still between redraws" asks only that the place has one of the sizes and keeps the gap. But after a new scan, such a place may lie over another range or off the grid, or its range may have become small, and keeping it would break rule 9. So rule 9 wins, and that request is settled as if it had no old place.
 
 ## Rules that must always hold
 1. The path visits every cell exactly once, and always steps to a cell that shares a side.
@@ -15,6 +15,7 @@ None.
 9. A caption lies wholly inside its own range's region.
 10. No two captions overlap, or come closer than the gap.
 11. Every request for a caption is answered, and none is left out while one of its sizes has a free spot.
+12. Asking the same layout again, with the same requests and gap, and each placed caption's rectangle as its old place, changes no answer.
 
 ## Other rules that a user would notice
 - A range is small if it's shorter than one cell's share of the sequence, wherever it lies.
@@ -28,10 +29,11 @@ None.
 - Of label rectangles with the same area, the widest wins, then the highest, and then the leftmost.
 - The path starts at the top left cell. It ends at the other end of the long side (the top, in a square), unless that side is odd and the short one is even. Then it ends elsewhere on the border.
 - An outline starts at the left end of its top edge, has a point only where it turns, and doesn't repeat its first point.
-- Requests for captions are settled in the order given, and a placed caption never moves. So adding requests at the end changes no earlier answer.
+- Requests for captions are settled in the order given, and a placed caption never moves to make room for a later one. An old place holds no room before its request's turn. So adding requests at the end changes no earlier answer.
 - A spot is a rectangle of the size asked for, never turned or scaled, wholly inside the range's region. It may reach outside the label, and lie over the range's children.
 - A spot is free if at least the gap's number of whole columns, or of whole rows, lies between it and each caption placed so far. No gap is kept from a region's edge or the grid's.
-- A request takes the first of its sizes that has a free spot. Of those spots, it takes the one whose center is nearest to the center of the region's label, by exact distance in a straight line. Ties go to the highest, and then the leftmost.
+- A request may carry an old place, which is the rectangle that its caption had last time. It keeps that place if it's a free spot of one of its sizes, even if an earlier size would fit or a spot is nearer to the label's center. The answer is an ordinary placed caption, with the first size that matches.
+- Any other request is settled as if it had no old place. It takes the first of its sizes that has a free spot. Of those spots, it takes the one whose center is nearest to the center of the region's label, by exact distance in a straight line. Ties go to the highest, and then the leftmost.
 - A request that isn't placed takes no room. Its answer is `no_region` for a small range, `too_large` if none of its sizes has a spot, and otherwise `crowded_out`.
-- A negative gap fails the whole call. Otherwise the first request that has an index that isn't a range's, no sizes, or a side below 1 does, even if its range is small. If it has several faults, the index is named before a size, and an earlier size before a later one. Sizes and gaps have no upper limit.
-- Placing captions works on every grid, in time that doesn't depend on counting cells. Requests for 100,000 different ranges of a disk, on 3840 by 2160, take a few seconds at most, whether parents or children come first. A caller who asks for none pays nothing.
+- A negative gap fails the whole call. Otherwise the first request that has an index that isn't a range's, no sizes, or a side below 1 does, even if its range is small. If it has several faults, the index is named before a size, and an earlier size before a later one. Sizes and gaps have no upper limit, and an old place is never bad input, whatever its numbers.
+- Placing captions works on every grid, in time that doesn't depend on counting cells. Requests for 100,000 different ranges of a disk, on 3840 by 2160, take a few seconds at most, whether parents or children come first, and with or without old places. A caller who asks for none pays nothing.
