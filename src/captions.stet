@@ -10,7 +10,8 @@ import ./region { Region, are_in_order, is_in_grid, is_inside }
 import ./room { Room, has_size, is_better_spot }
 
 // Asks for one caption in the region of the range with this index. Its sizes come best first.
-pub data Request { range: Int, sizes: List<Extent> }
+// `old_place` is the rectangle that the caption had last time, which it keeps if it can.
+pub data Request { range: Int, sizes: List<Extent>, old_place: Rect? = none }
 
 // Where a caption goes, and the index of the request's size that it has.
 pub data Caption { rect: Rect, size: Int }
@@ -96,13 +97,36 @@ spec fn is_right(
 
   (answer is :no_region) == (every region in regions { region.range != request.range })
     and every region in regions {
-      if region.range == request.range {
-        is_right_in(answer, request.sizes, earlier, gap, curve, region)
-      }
+      if region.range == request.range { is_right_in(answer, request, earlier, gap, curve, region) }
     }
 }
 
 spec fn is_right_in(
+  answer: Answer,
+  request: Request,
+  earlier: [Answer],
+  gap: Int,
+  curve: Curve,
+  region: Region,
+) -> Bool {
+  if request.old_place is some(place)
+      and (any size in request.sizes { is_spot(place, size, curve, region) })
+      and is_free(place, earlier, gap) {
+    answer is :placed(caption) and caption.rect == place and has_first_match(caption, request.sizes)
+  } else {
+    is_right_afresh(answer, request.sizes, earlier, gap, curve, region)
+  }
+}
+
+// Whether a caption names the first of the sizes that its rectangle has.
+spec fn has_first_match(caption: Caption, sizes: [Extent]) -> Bool {
+  sizes.get(caption.size) is some(size)
+    and has_size(caption.rect, size)
+    and every other in sizes[..caption.size] { not has_size(caption.rect, other) }
+}
+
+// The rules for a request that has no old place to keep.
+spec fn is_right_afresh(
   answer: Answer,
   sizes: [Extent],
   earlier: [Answer],
@@ -220,6 +244,12 @@ fn Board.answer(self, request: Request, regions: [Region]) -> Answer {
   }
 
   room = Room.new(@curve, region.steps, region.label)
+  if request.old_place is some(rect)
+      and request.sizes.find(Extent { width: rect.width, height: rect.height }) is some(size)
+      and room.is_free_spot(rect, @taken) {
+    return :placed(Caption { rect, size })
+  }
+
   for i, size in request.sizes {
     invariant every tried in request.sizes[..i] {
       every spot: Rect {

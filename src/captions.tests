@@ -25,6 +25,10 @@ fn ask(range: Int, sizes: [(Int, Int)]) -> Request {
   Request { range, sizes: sizes.map(((width, height)) => Extent { width, height }) }
 }
 
+fn Request.was_at(self, x: Int, y: Int, width: Int, height: Int) -> Request {
+  Request { ..self, old_place: Rect { x, y, width, height } }
+}
+
 fn at(x: Int, y: Int, width: Int, height: Int, size: Int = 0) -> Answer {
   :placed(Caption { rect: Rect { x, y, width, height }, size })
 }
@@ -96,4 +100,80 @@ test "a bad gap or request is put in words" {
   expect "{BadRequest.unknown_range(4)}" == "request 4 has an index that isn't a range's"
   expect "{BadRequest.no_sizes(4)}" == "request 4 has no sizes"
   expect "{BadRequest.side_below_one(4, 1)}" == "size 1 of request 4 has a side below 1"
+}
+
+test "a caption keeps its old place, though it could be nearer to the center" {
+  expect map_b().place_captions([ask(0, [(4, 2)]).was_at(0, 6, 4, 2), ask(1, [(4, 2)])])
+    == [at(0, 6, 4, 2), at(4, 3, 4, 2)]
+}
+
+test "an old place has the first size that matches, though an earlier one would fit" {
+  expect map_b().place_captions([ask(1, [(4, 2), (2, 1), (2, 1)]).was_at(5, 0, 2, 1)])
+    == [at(5, 0, 2, 1, size: 1)]
+}
+
+test "an old place that has none of the sizes isn't kept" {
+  expect map_b().place_captions([ask(1, [(4, 2), (2, 3)]).was_at(4, 0, 3, 2)]) == [at(4, 3, 4, 2)]
+}
+
+test "an old place has to keep the gap from earlier captions" {
+  requests = [ask(0, [(4, 2)]), ask(2, [(3, 2)]).was_at(1, 1, 3, 2)]
+  expect map_b().place_captions(requests) == [at(0, 3, 4, 2), at(1, 1, 3, 2)]
+  expect map_b().place_captions(requests, gap: 1) == [at(0, 3, 4, 2), at(0, 0, 3, 2)]
+}
+
+test "an old place holds no room before its turn" {
+  expect map_b().place_captions([ask(0, [(4, 2)]), ask(2, [(4, 1)]).was_at(0, 3, 4, 1)])
+    == [at(0, 3, 4, 2), at(0, 1, 4, 1)]
+}
+
+test "later requests give way to a caption that kept its old place" {
+  expect map_b().place_captions([
+    ask(0, [(4, 4)]).was_at(0, 0, 4, 4),
+    ask(2, [(1, 1)]).was_at(2, 2, 1, 1),
+    ask(0, [(4, 2)]),
+  ]) == [at(0, 0, 4, 4), :crowded_out, at(0, 4, 4, 2)]
+}
+
+// Map B after a new scan. Range 0 has gained the bottom right 4 by 4 from range 1.
+fn rescanned_map_b() -> Layout {
+  Layout.new(8, 8, Span { start: 0, end: 64 }, [
+    Range { start: 0, end: 48 },
+    Range { start: 48, end: 64 },
+    Range { start: 0, end: 16, parent: 0 },
+  ])
+}
+
+test "a caption stays still when its region grows" {
+  request = ask(0, [(4, 2)])
+  expect map_b().place_captions([request]) == [at(0, 3, 4, 2)]
+  expect rescanned_map_b().place_captions([request]) == [at(2, 5, 4, 2)]
+  expect rescanned_map_b().place_captions([request.was_at(0, 3, 4, 2)]) == [at(0, 3, 4, 2)]
+}
+
+test "a caption moves when its old place is no longer wholly in its region" {
+  expect rescanned_map_b().place_captions([ask(1, [(4, 2)]).was_at(4, 3, 4, 2)]) == [at(4, 1, 4, 2)]
+
+  // This one is inside the box around its region.
+  expect rescanned_map_b().place_captions([ask(0, [(4, 2)]).was_at(1, 3, 4, 2)]) == [at(2, 5, 4, 2)]
+}
+
+test "an old place doesn't help a small range, or a size that's too large" {
+  expect map_a()
+      .place_captions([ask(2, [(1, 1)]).was_at(3, 2, 1, 1), ask(1, [(3, 1)]).was_at(0, 0, 3, 1)])
+    == [:no_region, :too_large]
+}
+
+test "an old place is never bad input, whatever its numbers" {
+  (least, most) = (Int.min_value(), Int.max_value())
+  (x, y) = (each(least, -1, 0, 8, most), each(least, -1, 8, most))
+  (width, height) = each((4, 2), (0, 0), (-4, -2), (least, least), (most, most))
+  request = ask(0, [(most, most), (4, 2)])
+  expect map_b().place_captions([request.was_at(x, y, width, height)]) == [at(0, 3, 4, 2, size: 1)]
+  expect map_b().place_captions([request.was_at(y, x, width, height)]) == [at(0, 3, 4, 2, size: 1)]
+}
+
+test "a bad size is refused, even if the old place could be kept" {
+  request = ask(0, [(4, 2), (0, 1)]).was_at(0, 6, 4, 2)
+  expect map_b().place_captions([request]) fails BadRequest.side_below_one(0, 1)
 }

@@ -189,9 +189,10 @@ pub fn Layout.range_at(self, cell: Cell) -> Int? {
   @owners.at(try @curve.step_at(cell))
 }
 
-// Answers each request in turn, so the most important should come first. A caption gets the first
-// of its sizes that has a free spot in its region, as near to the center of the label as it can be.
-// At least `gap` columns or rows are left between any two captions.
+// Answers each request in turn, so the most important should come first. A caption keeps its old
+// place if that's a free spot in its region, and has one of its sizes. Otherwise it gets the first
+// of its sizes that has a free spot, as near to the center of the label as it can be. At least
+// `gap` columns or rows are left between any two captions.
 pub fn Layout.place_captions(self, requests: [Request], gap: Int = 0) -> List<Answer>
     fails BadGap | BadRequest {
   spec range_count = @regions.size + @small_ranges.size

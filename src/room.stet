@@ -212,6 +212,19 @@ internal fn Room.has_spot(self, size: Extent) -> Bool {
   @best_spot(size, Obstacles.new(@bounds)) is not none
 }
 
+// Whether a rectangle is in the room and overlaps nothing that's taken. It may be anywhere, even so
+// far off that its edges don't fit in an Int.
+internal fn Room.is_free_spot(self, rect: Rect, taken: Obstacles) -> Bool {
+  proved require rect.width >= 1 and rect.height >= 1
+  claim never panics except ["deep recursion"]
+  claim terminates
+  claim result == (@holds(rect) and not taken.blocks(rect))
+
+  @bounds.x <= rect.x <= @bounds.x + @bounds.width - rect.width
+    and @bounds.y <= rect.y <= @bounds.y + @bounds.height - rect.height
+    and @obstacle_to(rect, taken) is none
+}
+
 fn Room.obstacle_to(self, spot: Rect, taken: Obstacles) -> Rect? {
   proved require spot.width >= 1 and spot.height >= 1 and encloses(@bounds, spot)
   claim never panics except ["deep recursion"]
