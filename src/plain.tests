@@ -146,8 +146,18 @@ pub fn keep_the_gap(a: Rect, b: Rect, gap: Int) -> Bool {
   columns >= gap or rows >= gap
 }
 
-// Answers requests by trying every spot that `spots_of` lists. That's given the region, the size
-// and the captions so far.
+// The caption that a request has if it keeps its old place.
+fn kept_caption(map: Layout, request: Request, placed: [Rect], gap: Int) -> Caption? {
+  rect = try request.old_place
+  size =
+    try request.sizes.find_where(size => size.width == rect.width and size.height == rect.height)
+  region = try map.regions.first_where(region => region.range == request.range)
+  if not is_covered_by(rect, map.curve.rects_of(region.steps)) { return none }
+  if placed.all(other => keep_the_gap(rect, other, gap)) { Caption { rect, size } } else { none }
+}
+
+// Answers requests that don't keep their old places by trying every spot that `spots_of` lists.
+// That's given the region, the size and the captions so far.
 pub fn answers_by_trying(
   map: Layout,
   requests: [Request],
@@ -156,6 +166,12 @@ pub fn answers_by_trying(
 ) -> List<Answer> {
   var answers = List<Answer>(), placed = List<Rect>()
   for request in requests {
+    if kept_caption(map, request, placed, gap) is some(caption) {
+      answers.push(:placed(caption))
+      placed.push(caption.rect)
+      continue
+    }
+
     var answer = Answer.no_region
     if map.regions.first_where(region => region.range == request.range) is some(region) {
       answer = :too_large
