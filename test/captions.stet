@@ -1,5 +1,6 @@
-// Places captions for 100,000 ranges, on a screen-sized grid and on the largest one, and checks
-// that the screen's stay in their regions and apart. It prints how long each took.
+// Places captions for 100,000 ranges, on a screen-sized grid and on the largest one, and then
+// redraws some from their old places, before and after a new scan. It checks that the screen's stay
+// in their regions and apart, and prints how long each took.
 
 import random
 import regions { Answer, Extent, Layout, Range, Rect, Request, Span }
@@ -36,6 +37,18 @@ fn disk(width: Int, height: Int, fan_out: Int) -> (Layout, List<Range>) {
   var ranges = List<Range>(), rng = random.new(1)
   add_folder(edit ranges, edit rng, none, range_count, fan_out)
   (Layout.new(width, height, ranges[0].span(), ranges), ranges)
+}
+
+// The same disk, after a file near its middle has grown by a ten-thousandth of the whole.
+fn rescanned(map: Layout, ranges: [Range]) -> Layout {
+  (middle, growth) = (ranges[0].end / 2, ranges[0].end / 10_000)
+  grown = ranges.map(range => Range {
+    ..range,
+    start: if range.start > middle { range.start + growth } else { range.start },
+    end: if range.end > middle { range.end + growth } else { range.end },
+  })
+
+  Layout.new(map.curve.width, map.curve.height, grown[0].span(), grown)
 }
 
 // A name on one line, on two, and shortened. A folder's letters are large, so if its files come
@@ -80,28 +93,45 @@ fn check_captions(map: Layout, requests: [Request], answers: [Answer], gap: Int)
   }
 }
 
-fn run(width: Int, height: Int, fan_out: Int, gap: Int) {
+// Places and checks the captions, and says how long placing them took.
+fn draw(title: Str, map: Layout, requests: [Request], gap: Int) -> List<Answer> {
+  started = Clock.monotonic()
+  answers = map.place_captions(requests, gap)
+  took = Clock.monotonic() - started
+  Console.print("{title}: {answers.count(answer => answer is :placed(_))} placed in {took}")
+
+  if answers.size != requests.size { panic("a request wasn't answered") }
+  if map.curve.width == 3840 { check_captions(map, requests, answers, gap) }
+  answers
+}
+
+fn with_old_places(requests: [Request], answers: [Answer]) -> List<Request> {
+  List.filled_by(requests.size, i => Request {
+    ..requests[i],
+    old_place: if answers[i] is :placed(caption) { caption.rect } else { none },
+  })
+}
+
+fn run(width: Int, height: Int, fan_out: Int, gap: Int, redraws: Bool = false) {
   (map, ranges) = disk(width, height, fan_out)
   var requests = List.filled_by(ranges.size, range => request_for(ranges, range, width / 3840))
   for order in ["parents", "children"] {
-    started = Clock.monotonic()
-    answers = map.place_captions(requests, gap)
-    took = Clock.monotonic() - started
-    placed = answers.count(answer => answer is :placed(_))
-    Console.print(
-      "{width} by {height}, {fan_out} to a folder, gap {gap}, {order} first: {placed} placed in {took}"
-    )
+    title = "{width} by {height}, {fan_out} to a folder, gap {gap}, {order} first"
+    answers = draw(title, map, requests, gap)
+    if redraws {
+      again = with_old_places(requests, answers)
+      if draw("  again", map, again, gap) != answers { panic("asking again changed an answer") }
+      _ = draw("  after a scan", rescanned(map, ranges), again, gap)
+    }
 
-    if answers.size != requests.size { panic("a request wasn't answered") }
-    if width == 3840 { check_captions(map, requests, answers, gap) }
     requests.reverse()
   }
 }
 
 fn main() {
   run(3840, 2160, fan_out: 2, gap: 0)
-  run(3840, 2160, fan_out: 10, gap: 1)
+  run(3840, 2160, fan_out: 10, gap: 1, redraws: true)
   run(3840, 2160, fan_out: 300, gap: 100)
-  run(3840, 2160, fan_out: range_count, gap: 0)
+  run(3840, 2160, fan_out: range_count, gap: 0, redraws: true)
   run((1 << 31) - 1, (1 << 31) - 2, fan_out: 10, gap: 1000)
 }
