@@ -54,15 +54,14 @@ pub proof fn nothing_is_left_out_needlessly(
   require is_inside(map.curve, region.steps, spot)
   claim if map.place_captions(requests, gap) returns answers and answers[i] is not :placed(_) {
     answers[i] is :crowded_out and any earlier in answers[..i] {
-      earlier is :placed(caption)
-        and max(spot.x, caption.rect.x)
-            - min(spot.x + spot.width, caption.rect.x + caption.rect.width)
-          < gap
-        and max(spot.y, caption.rect.y)
-            - min(spot.y + spot.height, caption.rect.y + caption.rect.height)
-          < gap
+      earlier is :placed(caption) and is_too_near(spot, caption.rect, gap)
     }
   }
+}
+
+spec fn is_too_near(a: Rect, b: Rect, gap: Int) -> Bool {
+  max(a.x, b.x) - min(a.x + a.width, b.x + b.width) < gap
+    and max(a.y, b.y) - min(a.y + a.height, b.y + b.height) < gap
 }
 
 // A request is only told that there's no region if its range is a small one.
@@ -96,5 +95,46 @@ pub proof fn a_caption_never_moves(map: Layout, requests: [Request], longer: [Re
     captions.answers_agree(
       answers, more, requests, longer, requests.size, gap, map.curve, map.regions,
     )
+  }
+}
+
+// If a caption leaves an old place that still has one of its sizes and is still in its region, then
+// some cell of an earlier caption is too near to that place.
+pub proof fn nothing_jumps_needlessly(
+  map: Layout,
+  requests: [Request],
+  gap: Int,
+  i: Int,
+  region: Region,
+  place: Rect,
+) {
+  require 0 <= i < requests.size and map.regions.has(region) and region.range == requests[i].range
+  require requests[i].old_place == place and is_inside(map.curve, region.steps, place)
+  require requests[i].sizes.has(Extent { width: place.width, height: place.height })
+  claim if map.place_captions(requests, gap) returns answers {
+    (answers[i] is :placed(kept) and kept.rect == place) or any earlier in answers[..i] {
+      earlier is :placed(caption) and is_too_near(place, caption.rect, gap)
+    }
+  }
+}
+
+// Asking again, with each placed caption's rectangle as its old place, changes no answer. It
+// doesn't matter what old places the other requests have, or what any had the first time.
+pub proof fn asking_again_changes_nothing(
+  map: Layout,
+  requests: [Request],
+  again: [Request],
+  gap: Int,
+) {
+  claim if map.place_captions(requests, gap) returns answers
+      and captions.is_redraw(again, requests, answers) {
+    map.place_captions(again, gap) returns redrawn and redrawn == answers
+  }
+
+  if map.place_captions(requests, gap) returns answers
+      and captions.is_redraw(again, requests, answers)
+      and map.place_captions(again, gap) returns redrawn {
+    captions.answers_stay_right(answers, requests, again, gap, map.curve, map.regions)
+    captions.answers_agree(answers, redrawn, again, again, again.size, gap, map.curve, map.regions)
   }
 }
