@@ -90,7 +90,7 @@ photos: size 0 at 0,3
 photos/raw: size 1 at 0,0
 ```
 
-A *spot* is a rectangle of the size asked for, wholly inside the range's region. It's *free* if at least `gap` whole columns, or whole rows, lie between it and each earlier caption. Each request in turn takes the first of its sizes that has a free spot. Of those spots, it takes the one whose center is nearest to the label's, then the highest, and then the leftmost.
+A *spot* is a rectangle of the size asked for, wholly inside the range's region. It's *free* if at least `gap` whole columns, or whole rows, lie between it and each earlier caption. Each request in turn, unless it keeps an old place (see Redrawing), takes the first of its sizes that has a free spot. Of those spots, it takes the one whose center is nearest to the label's, then the highest, and then the leftmost.
 
 | Answer | Meaning |
 |-|-|
@@ -100,6 +100,13 @@ A *spot* is a rectangle of the size asked for, wholly inside the range's region.
 | `crowded_out` | Some size has a spot, but none has a free one. |
 
 A request's time depends on how many captions it has to look past, and not on the number of cells. Requests for 100,000 ranges of a disk, on a 4K screen's pixels, take about half a second in either order. But thousands of captions that all want the same place each look past the rest: 3,000 in one region take about a second, and 10,000 take twelve.
+
+### Redrawing
+To keep names still when you draw a map again, give each request the rectangle that its caption had last time, as in `Request { range, sizes, old_place: caption.rect }`. A new scan may renumber your ranges, so remember the rectangles by name.
+
+When its turn comes, a request keeps its old place if that's a free spot of one of its sizes, even if an earlier size would fit or another spot is nearer to the label's center. The answer is `placed`, with the first size that matches. Otherwise the request is settled as if it had no old place, so a caption does move once its place is no longer wholly inside its region. An old place holds no room before its turn, and is never bad input.
+
+Redrawing those 100,000 ranges takes about as long as drawing them did. The slowest old places that we've found are 100,000 rows that are each a billion cells wide, stacked at random offsets in one region. They take a minute.
 
 ## What's proved
 These hold for every grid, sequence and list of ranges.
@@ -133,11 +140,13 @@ These hold for every grid, sequence and list of ranges.
 
 **Captions**
 - `place_captions` refuses the input that the table of calls rules out, and accepts all the rest. A failure names the gap, or the first request at fault and what's wrong with it. The call comes to an end, without a panic.
-- Each request gets just the answer that's described under Captions: the size, the spot, or the reason that it has none.
-- A caption lies wholly inside its own range's region.
+- Each request gets just the answer that's described under Captions and Redrawing: the size, the spot, or the reason that it has none.
+- A caption lies wholly inside its own range's region, whatever its old place.
 - No two captions overlap, or come closer than the gap.
 - Every request is answered, and none is left out while one of its sizes has a free spot.
 - Adding requests at the end changes no earlier answer.
+- A caption only leaves an old place that has one of its sizes, and is inside its region, if an earlier caption is too near to that place.
+- Asking the same layout again, with the same requests and gap, and each placed caption's rectangle as its old place, changes no answer.
 
 The proofs take it that memory and the stack don't run out, and that Stet's standard library, such as its sorts, does what it says. Nothing is proved about time or memory, or about the demo.
 
@@ -151,4 +160,4 @@ Your own claims can rest on those of the package's functions. Your release then 
 - Cells show even runs of positions wherever no region's edge has moved them.
 - A program that imports the package can be released. test/importer.sh tries the examples above, and test/importer_claims.sh a program with claims of its own.
 
-Most of what's proved is tested too, against slow versions: cell by cell on small grids, and by rectangles on grids and sequences of any size. test/large.stet runs a million ranges, the largest grid, and ranges nested 100,000 deep, and prints how long each took. test/captions.stet does the same for 100,000 captions.
+Most of what's proved is tested too, against slow versions: cell by cell on small grids, and by rectangles on grids and sequences of any size. test/large.stet runs a million ranges, the largest grid, and ranges nested 100,000 deep, and prints how long each took. test/captions.stet does the same for 100,000 captions, and redraws them after a new scan.
