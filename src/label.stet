@@ -50,6 +50,8 @@ pub fn largest_rect(mask: Mask) -> Rect {
   var heights = List.filled(mask.columns() + 1, 0)
   for row in 0..mask.rows() {
     invariant open.is_empty() and is_best_above(mask, best, mask.ys[row])
+
+    // Each height is how far its column is filled, going up from the top of this row.
     invariant every column, height in heights { is_height(mask, column, mask.ys[row], height) }
 
     (top, bottom) = (mask.ys[row], mask.ys[row + 1])
