@@ -112,29 +112,29 @@ Redrawing those 100,000 ranges takes about as long as drawing them did. The slow
 These hold for every grid, sequence and list of ranges.
 
 **Input**
-- `Layout.new` refuses the input that the table above rules out, and accepts all the rest.
+- `Layout.new` refuses the input that the table of calls rules out, and accepts all the rest.
 - A failure only blames a grid, a sequence or ranges that have the fault that it names.
 - `Layout.new` and every lookup come to an end, without a panic. The methods of `Rect`, `Span` and `Range` don't panic either, except that `area` and `size` require an answer that fits in an Int.
 
 **The path**
 - It visits each cell exactly once, and always steps to a cell that shares a side.
-- It starts at the top left, and ends where NOTES.md says.
+- It starts at the top left, and ends at the other end of the long side (the top, in a square). If that side is odd and the short one is even, it ends elsewhere on the border.
 - `Curve.rects_of` covers each cell of a stretch once, and no others.
 
 **Regions**
 - Each range is listed exactly once. It has a region if it's at least one cell's share of the sequence, and is a small range otherwise. Both lists are in your order.
 - A region's steps are one unbroken stretch of the path, so its cells are connected. Their number is less than one away from the range's exact share.
-- A region has just the cells whose middles fall inside its range.
+- Cut the sequence into equal shares, one for each cell along the path, and call the middle of a share that cell's *middle*. A region has just the cells whose middles fall inside its range.
 - A region is inside its parent's, and shares no cell with a sibling's.
-- A region is compact: the box around it is at most four times as long as any shape with that many cells would need in that grid.
-- An outline goes once clockwise around each of its region's cells, and around no other. It starts at their top left, its lines run across and up or down by turns, and it never touches itself.
-- A label is inside its region, and no larger rectangle is. Ties are settled as NOTES.md says.
+- A region is compact: the longer side of the box around it is at most four times what the most compact shape with that many cells would need in that grid.
+- An outline is one clockwise loop that encloses exactly its region's cells, and never touches itself. It starts at the left end of the region's top edge, and turns a right angle at every point.
+- A label is inside its region, and no larger rectangle is. Ties go to the widest, then the highest, and then the leftmost.
 
 **Mappings**
 - Every position has a cell, and every cell shows at least one position. `cell_of` gives the first cell that shows a position.
-- A cell shows the position at its middle. If it shows several, they stop short of its neighbors' middles.
-- Each cell that shows a position is in every region whose range has that position, and each of a region's cells shows some of its range.
-- A small range has the cell of its middle position, or if it's empty, of the one that NOTES.md names. That cell is in each region that one of its ancestors has.
+- A cell shows the position at its middle. If it shows several, they stop short of the middles of the cells before and after it on the path.
+- If a range has a region, all of its positions are shown in that region, and each of the region's cells shows at least one of them.
+- A small range has the cell of its middle position, or if it's empty, of the one that NOTES.md names. That cell is inside the region of each ancestor that has one, though it may be in a sibling's region too.
 - `range_at` gives the innermost region that has a cell, and none only if no region has it.
 - `Layout.rects_of` covers each cell that shows any of the positions once, and no others.
 
@@ -145,12 +145,14 @@ These hold for every grid, sequence and list of ranges.
 - No two captions overlap, or come closer than the gap.
 - Every request is answered, and none is left out while one of its sizes has a free spot.
 - Adding requests at the end changes no earlier answer.
-- A caption only leaves an old place that has one of its sizes, and is inside its region, if an earlier caption is too near to that place.
+- A caption keeps an old place that has one of its sizes and is wholly inside its region, unless an earlier caption is too near to that place.
 - Asking the same layout again, with the same requests and gap, and each placed caption's rectangle as its old place, changes no answer.
 
 The proofs take it that memory and the stack don't run out, and that Stet's standard library, such as its sorts, does what it says. Nothing is proved about time or memory, or about the demo.
 
-Your own claims can rest on those of the package's functions. Your release then proves them again, which takes about 20 s the first time. `must not panic` can't be used on code that calls `Layout.new`, `rects_of` or `place_captions`, since their recursion has no proved depth. Write `claim never panics except ["deep recursion"]` there.
+Your own claims can rest on those that are written in the package's functions. Your release then proves them again, which takes about 20 s the first time. But many of the rules above are proved by lemmas in src/proofs/, which your program can't import. So a claim of yours that needs one, such as that `step_at` undoes `cell_at` or that `cell_of` gives a cell that shows the position, may not be provable.
+
+`must not panic` can't be used on code that calls `Layout.new`, `rects_of` or `place_captions`, since their recursion has no proved depth. Write `claim never panics except ["deep recursion"]` there.
 
 ## What's only tested
 - The box around a region is at most three times as long as it has to be, which is tighter than what's proved. That's tested on random stretches in grids of every size. The worst one that a search has found is 2.83 times.
