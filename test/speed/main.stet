@@ -68,10 +68,42 @@ fn children_first(edit timer: Timer) {
   }
 }
 
+// Marks the events in one long recording.
+fn place_marks(edit timer: Timer, title: Str, sizes: [Extent]) -> List<Answer>? {
+  requests = sizes.map(size => Request { range: 0, sizes: [size] })
+  timer.place(title, screen(1, [Range { start: 0, end: 1 }]), requests, 1)
+}
+
+fn many_marks(edit timer: Timer) {
+  sizes = List.filled(30_000, Extent { width: 6, height: 2 })
+  answers = place_marks(edit timer, "30,000 marks", sizes) else return
+  check(are_placed(answers) and is_at(answers[0], 1917, 1079))
+  check(is_at(answers[1], 1917, 1076) and is_at(answers[2], 1917, 1082))
+  check(is_at(answers[9_999], 1784, 1301) and is_at(answers[29_999], 1574, 791))
+}
+
+fn marks_of_many_widths(edit timer: Timer) {
+  sizes = List.filled_by(10_000, k => Extent { width: 6 + k % 20, height: 2 })
+  answers = place_marks(edit timer, "10,000 marks of 20 widths", sizes) else return
+  check(are_placed(answers) and is_at(answers[0], 1917, 1079))
+  check(is_at(answers[1], 1916, 1076) and is_at(answers[2], 1916, 1082))
+  check(is_at(answers[9_999], 1856, 1475))
+}
+
+fn more_marks_than_fit(edit timer: Timer) {
+  sizes = List.filled(20_000, Extent { width: 60, height: 12 })
+  answers = place_marks(edit timer, "20,000 marks, of which half fit", sizes) else return
+  check(is_at(answers[0], 1890, 1074) and are_placed(answers[..10_065]))
+  check(answers[10_065..].count(answer => answer is :crowded_out) == 9_935)
+}
+
 fn main() -> u8 {
   (map, requests) = backup(10)
   var timer = Timer.new(map, requests, 1)
   parents_first(edit timer)
   children_first(edit timer)
+  many_marks(edit timer)
+  marks_of_many_widths(edit timer)
+  more_marks_than_fit(edit timer)
   if timer.late_count == 0 { 0 } else { 1 }
 }
