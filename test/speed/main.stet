@@ -97,6 +97,21 @@ fn more_marks_than_fit(edit timer: Timer) {
   check(answers[10_065..].count(answer => answer is :crowded_out) == 9_935)
 }
 
+fn deep_chains(edit timer: Timer) {
+  ranges = List.filled_by(100_000, i => Range {
+    start: i / 1000,
+    end: i / 1000 + 1,
+    parent: if i % 1000 > 0 { i - 1 } else { none },
+  })
+
+  requests =
+    List.filled_by(ranges.size, range => Request { range, sizes: [Extent { width: 4, height: 2 }] })
+  answers = timer.place("100 chains of 1,000 folders", screen(100, ranges), requests, 1) else return
+  check(are_placed(answers) and is_at(answers[0], 118, 134))
+  check(is_at(answers[1], 118, 131) and is_at(answers[2], 118, 137))
+  check(is_at(answers[99_999], 3653, 158))
+}
+
 fn main() -> u8 {
   (map, requests) = backup(10)
   var timer = Timer.new(map, requests, 1)
@@ -105,5 +120,6 @@ fn main() -> u8 {
   many_marks(edit timer)
   marks_of_many_widths(edit timer)
   more_marks_than_fit(edit timer)
+  deep_chains(edit timer)
   if timer.late_count == 0 { 0 } else { 1 }
 }
