@@ -1,6 +1,8 @@
 // Places captions on crowded maps, and fails if any takes more than a few seconds.
 
+import random
 import regions { Answer, Extent, Layout, Range, Request, Span }
+import ./drawn { crowded_map, disk }
 import ./timer { Timer }
 
 fn screen(size: Int, ranges: [Range]) -> Layout {
@@ -17,16 +19,11 @@ fn is_at(answer: Answer, x: Int, y: Int, size: Int = 0) -> Bool {
 
 fn are_placed(answers: [Answer]) -> Bool { answers.all(answer => answer is :placed(_)) }
 
-// A backup of 100,000 ranges, whose folders all enclose all of its files. Its requests have parents
-// first, and each folder wants the largest letters that fit, in one of three wordings.
-fn backup(folders: Int) -> (Layout, List<Request>) {
+// A backup of 100,000 ranges, which is a chain of folders around some files. Its requests have
+// parents first, and each folder wants the largest letters that fit, in one of three wordings.
+fn backup(folders: Int, own_files: Int = 0) -> (Layout, List<Request>) {
   files = 100_000 - folders
-  ranges = List.filled_by(folders, i => Range {
-    start: 0,
-    end: files,
-    parent: if i > 0 { i - 1 } else { none },
-  }) + List.filled_by(files, i => Range { start: i, end: i + 1, parent: folders - 1 })
-
+  ranges = disk(files, 1, folders, own_files)
   names = List.filled_by(25, i => 32 - i).flat_map(f => [
     Extent { width: 6 * f, height: f },
     Extent { width: 3 * f, height: 2 * f },
@@ -66,6 +63,12 @@ fn children_first(edit timer: Timer) {
   if place_children_first(edit timer, 20) is some(answers) {
     check(are_placed(answers) and is_at(answers[0], 531, 818, size: 68))
   }
+}
+
+// No two of these folders have the same region or label.
+fn folders_with_files_of_their_own(edit timer: Timer) {
+  (map, requests) = backup(100, own_files: 37)
+  _ = timer.place("100 folders with files of their own", map, requests.reversed(), 1)
 }
 
 // Marks the events in one long recording.
@@ -117,9 +120,17 @@ fn main() -> u8 {
   var timer = Timer.new(map, requests, 1)
   parents_first(edit timer)
   children_first(edit timer)
+  folders_with_files_of_their_own(edit timer)
   many_marks(edit timer)
   marks_of_many_widths(edit timer)
   more_marks_than_fit(edit timer)
   deep_chains(edit timer)
+
+  var rng = random.new(1)
+  for _ in 0..16 {
+    case = crowded_map(edit rng)
+    _ = timer.place(case.title, case.map, case.requests, case.gap)
+  }
+
   if timer.late_count == 0 { 0 } else { 1 }
 }
