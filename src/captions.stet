@@ -7,7 +7,8 @@ import ./geometry { Extent, Rect }
 import ./obstacles { Obstacles }
 import ./rects { share_cells }
 import ./region { Region, are_in_order, is_in_grid, is_inside }
-import ./room { Room, has_size, is_better_spot }
+import ./room { Room }
+import ./spots { has_size, is_better_spot }
 
 // Asks for one caption in the region of the range with this index. Its sizes come best first.
 // `old_place` is the rectangle that the caption had last time, which it keeps if it can.

@@ -65,17 +65,6 @@ spec fn keeps_in_bounds(corners: Rect, room: Room, size: Extent) -> Bool {
     and corners.y + corners.height + size.height - 1 <= room.bounds.y + room.bounds.height
 }
 
-spec fn Candidates.has_its_best(self, size: Extent, label: Rect) -> Bool {
-  has_corner(@corners, @spot)
-    and has_size(@spot, size)
-    and @distance == remoteness(@spot, label)
-    and every other: Rect {
-      if has_corner(@corners, other) and has_size(other, size) {
-        not is_better_spot(other, @spot, label)
-      }
-    }
-}
-
 spec fn is_queue(items: [Candidates], room: Room, size: Extent) -> Bool {
   is_heap(items, comes_first) and every item in items {
     keeps_in_bounds(item.corners, room, size) and item.has_its_best(size, room.label)
@@ -93,55 +82,4 @@ spec fn spot_count(items: [Candidates]) -> Int {
   }
 
   items.sum(item => item.corners.width * item.corners.height)
-}
-
-// Along one axis, a start is the nearest to centered that's in `low..=high`, and the first of
-// those.
-spec fn is_nearest_start(start: Int, low: Int, high: Int, length: Int, center: Int) -> Bool {
-  low <= start <= high
-    and (start == low or 2 * start + length <= center)
-    and (start == high or 2 * start + length >= center - 1)
-}
-
-proof fn other_starts_are_no_nearer(
-  start: Int,
-  other: Int,
-  low: Int,
-  high: Int,
-  length: Int,
-  center: Int,
-) {
-  require is_nearest_start(start, low, high, length, center) and low <= other <= high
-
-  spec (off, other_off) = (2 * start + length - center, 2 * other + length - center)
-  claim off * off <= other_off * other_off
-  claim if other < start { off * off < other_off * other_off }
-}
-
-// The two axes don't affect each other.
-proof fn the_nearest_starts_are_best(corners: Rect, spot: Rect, other: Rect, label: Rect) {
-  spec (right, bottom) = (corners.x + corners.width - 1, corners.y + corners.height - 1)
-
-  require is_nearest_start(spot.x, corners.x, right, spot.width, 2 * label.x + label.width)
-  require is_nearest_start(spot.y, corners.y, bottom, spot.height, 2 * label.y + label.height)
-  require has_corner(corners, other) and other.width == spot.width and other.height == spot.height
-
-  claim not is_better_spot(other, spot, label)
-
-  other_starts_are_no_nearer(
-    spot.x,
-    other.x,
-    corners.x,
-    right,
-    spot.width,
-    2 * label.x + label.width,
-  )
-  other_starts_are_no_nearer(
-    spot.y,
-    other.y,
-    corners.y,
-    bottom,
-    spot.height,
-    2 * label.y + label.height,
-  )
 }
