@@ -2,9 +2,9 @@
 
 part proofs/captions
 
+import ./crowd { Crowd }
 import ./curve { Curve }
 import ./geometry { Extent, Rect }
-import ./obstacles { Obstacles }
 import ./rects { share_cells }
 import ./region { Region, are_in_order, is_in_grid, is_inside }
 import ./room { Room }
@@ -213,29 +213,34 @@ internal fn answer_requests(
     // An answer is judged by those before it alone, so a later one can't make it wrong.
     invariant are_right(board.answers, requests[..i], gap, curve, regions)
 
-    board.record(board.answer(request, regions))
+    answer = board.answer(request, regions)
+    board.record(answer)
   }
 
   board.answers
 }
 
 // The answers so far, and the cells that their captions keep from later ones.
-type Board { curve: Curve, gap: Int, answers: List<Answer>, taken: Obstacles }
+type Board { curve: Curve, gap: Int, answers: List<Answer>, crowd: Crowd }
+  claim @crowd.grid == Rect { x: 0, y: 0, width: @curve.width, height: @curve.height }
   claim @gap >= 0 and every spot: Rect {
-    if is_in_grid(@curve, spot) { @taken.blocks(spot) == not is_free(spot, @answers, @gap) }
+    if is_in_grid(@curve, spot) {
+      @crowd.taken.blocks(spot) == not is_free(spot, @answers, @gap)
+    }
   }
 
 fn Board.new(curve: Curve, gap: Int) -> Board {
   proved require gap >= 0
 
   grid = Rect { x: 0, y: 0, width: curve.width, height: curve.height }
-  Board { curve, gap, answers: [], taken: Obstacles.new(grid) }
+  Board { curve, gap, answers: [], crowd: Crowd.new(grid) }
 }
 
-fn Board.answer(self, request: Request, regions: [Region]) -> Answer {
+fn Board.answer(edit self, request: Request, regions: [Region]) -> Answer {
   proved require can_be_searched(@curve, regions) and have_cells(request.sizes)
   claim never panics except ["deep recursion"]
   claim terminates
+  claim @answers == old @answers and @curve == old @curve and @gap == old @gap
   claim is_right(result, request, @answers, @gap, @curve, regions)
   claim if result is :placed(caption) { is_in_grid(@curve, caption.rect) }
 
@@ -247,18 +252,19 @@ fn Board.answer(self, request: Request, regions: [Region]) -> Answer {
   room = Room.new(@curve, region.steps, region.label)
   if request.old_place is some(rect)
       and request.sizes.find(Extent { width: rect.width, height: rect.height }) is some(size)
-      and room.is_free_spot(rect, @taken) {
+      and room.is_free_spot(rect, @crowd.taken) {
     return :placed(Caption { rect, size })
   }
 
   for i, size in request.sizes {
+    invariant @crowd.grid == old @crowd.grid and @crowd.taken == old @crowd.taken
     invariant every tried in request.sizes[..i] {
       every spot: Rect {
-        if is_spot(spot, tried, @curve, region) { @taken.blocks(spot) }
+        if is_spot(spot, tried, @curve, region) { @crowd.taken.blocks(spot) }
       }
     }
 
-    if room.best_spot(size, @taken) is some(rect) { return :placed(Caption { rect, size: i }) }
+    if room.best_spot(size, edit @crowd) is some(rect) { return :placed(Caption { rect, size: i }) }
   }
 
   if request.sizes.any(size => room.has_spot(size)) { :crowded_out } else { :too_large }
@@ -268,7 +274,7 @@ fn Board.record(edit self, answer: Answer) {
   proved require if answer is :placed(caption) { is_in_grid(@curve, caption.rect) }
   claim @answers == old @answers + [answer] and @curve == old @curve and @gap == old @gap
 
-  if answer is :placed(caption) { @taken.add(with_margin(caption.rect, @gap, @curve)) }
+  if answer is :placed(caption) { @crowd.add(with_margin(caption.rect, @gap, @curve)) }
   @answers.push(answer)
 }
 

@@ -3,6 +3,7 @@
 part proofs/room
 
 import ./block { is_in_largest_grid }
+import ./crowd { Crowd }
 import ./curve { Curve }
 import ./geometry { Cell, Extent, Rect, Span, times_covered }
 import ./obstacles { Obstacles }
@@ -10,10 +11,14 @@ import ./rects {
   encloses, enclosing, has_corner, intersection, overlap, pieces_around, share_cells,
 }
 import ./region { is_in_grid, is_inside }
-import ./spots { Candidates, comes_first, corners_blocked_by, has_size, is_better_spot }
+import ./spots {
+  Candidates, comes_first, corners_blocked_by, corners_within, has_size, is_better_spot,
+  keeps_in_bounds,
+}
+import ./vacancies { Search }
 
 // A region, as the box around it and the walls that cover the rest of that box.
-pub type Room { bounds: Rect, walls: List<Rect>, pub readonly label: Rect }
+pub type Room { pub readonly bounds: Rect, walls: List<Rect>, pub readonly label: Rect }
   claim is_in_largest_grid(@bounds) and is_in_largest_grid(@label)
   claim every wall in @walls { is_in_largest_grid(wall) }
 
@@ -33,7 +38,7 @@ internal fn Room.new(curve: Curve, steps: Span, label: Rect) -> Room {
   proved require is_inside(curve, steps, label)
   claim never panics except ["deep recursion"]
   claim terminates
-  claim result.label == label
+  claim result.label == label and is_in_grid(curve, result.bounds)
   claim every spot: Rect { result.holds(spot) == is_inside(curve, steps, spot) }
 
   bounds = bounds_of(curve, steps, label)
@@ -84,41 +89,74 @@ fn walls_within(bounds: Rect, curve: Curve, steps: Span) -> List<Rect> {
 //
 // It tries the best spot that hasn't been ruled out. If something is in the way, that rules out a
 // whole rectangle of others with it. So the time depends on how much is in the way, and not on how
-// many cells there are.
-internal fn Room.best_spot(self, size: Extent, taken: Obstacles) -> Rect? {
-  proved require size.width >= 1 and size.height >= 1
+// many cells there are. Where there may be many captions to look past, it leaves them to the crowd,
+// which remembers those that earlier searches looked past.
+internal fn Room.best_spot(self, size: Extent, edit crowd: Crowd) -> Rect? {
+  proved require size.width >= 1 and size.height >= 1 and encloses(crowd.grid, @bounds)
   claim never panics except ["deep recursion"]
   claim terminates
-  claim if result is some(best) { @fits(best, size) and not taken.blocks(best) }
+  claim crowd.grid == old crowd.grid and crowd.taken == old crowd.taken
+  claim if result is some(best) { @fits(best, size) and not crowd.taken.blocks(best) }
   claim every spot: Rect {
-    if @fits(spot, size) and not taken.blocks(spot) {
+    if @fits(spot, size) and not crowd.taken.blocks(spot) {
       result is some(best) and not is_better_spot(spot, best, @label)
     }
   }
 
   if size.width > @bounds.width or size.height > @bounds.height { return none }
 
-  var queue = Heap<Candidates>()
-  everywhere = Rect {
-    ..@bounds,
-    width: @bounds.width - size.width + 1,
-    height: @bounds.height - size.height + 1,
-  }
+  var queue = Heap<Candidates>(), search = Search { size, label: @label }
+  @offer(edit queue, corners_within(@bounds, size), size)
+  while queue.pop(comes_first) is some(next) and search.could_use(next) {
+    invariant crowd.grid == old crowd.grid and crowd.taken == old crowd.taken
+    invariant is_queue(queue.items(), self, size) and search.size == size and search.label == @label
+    invariant if search.best is some(best) {
+      best.has_its_best(size, @label) and @holds(best.spot) and not crowd.taken.blocks(best.spot)
+    }
 
-  @offer(edit queue, everywhere, size)
-  while queue.pop(comes_first) is some(Candidates { corners, spot, .. }) {
-    invariant is_queue(queue.items(), self, size)
     invariant every other: Rect {
-      if @fits(other, size) and not taken.blocks(other) { is_queued(queue.items(), other) }
+      if @fits(other, size) and not crowd.taken.blocks(other) {
+        is_queued(queue.items(), other) or search.is_past(other)
+      }
     }
 
     decreases spot_count(queue.items())
 
-    obstacle = @obstacle_to(spot, taken) else return spot
-    @offer_around(edit queue, corners, obstacle, size)
+    obstacle = @obstacle_to(next.spot, crowd.taken) else return next.spot
+    if would_soon_fill(obstacle, next.corners, size) {
+      @offer_around(edit queue, next.corners, obstacle, size)
+    } else if @wall_across(next.corners, size) is some(wall) {
+      @offer_around(edit queue, next.corners, wall, size)
+    } else {
+      crowd.improve(edit search, next.corners)
+    }
   }
 
-  none
+  search.best?.spot
+}
+
+// Whether a few obstacles like this one would block all of some corners. Then it's quicker to look
+// past them again than to remember them, and that's how most of an ordinary map is searched.
+fn would_soon_fill(obstacle: Rect, corners: Rect, size: Extent) -> Bool {
+  hole = intersection(corners, corners_blocked_by(obstacle, size))
+  corners.width <= 8 * hole.width and corners.height <= 8 * hole.height
+}
+
+// A wall that's in the way of any of the spots whose top left cells are in a rectangle.
+fn Room.wall_across(self, corners: Rect, size: Extent) -> Rect? {
+  proved require is_in_largest_grid(corners) and keeps_in_bounds(corners, @bounds, size)
+  claim never panics
+  claim if result is none {
+    every spot: Rect {
+      if has_size(spot, size) and has_corner(corners, spot) { @holds(spot) }
+    }
+  }
+
+  claim if result is some(wall) {
+    @walls.has(wall) and overlap(corners, corners_blocked_by(wall, size))
+  }
+
+  @walls.first_where(wall => overlap(corners, corners_blocked_by(wall, size)))
 }
 
 // Queues the spots whose top left cells are in a rectangle, but for those that overlap an obstacle.
@@ -129,11 +167,9 @@ fn Room.offer_around(
   obstacle: Rect,
   size: Extent,
 ) {
-  proved require is_queue(queue.items(), self, size) and keeps_in_bounds(corners, self, size)
-  proved require is_in_largest_grid(obstacle) and any spot: Rect {
-    has_size(spot, size) and has_corner(corners, spot) and share_cells(obstacle, spot)
-  }
-
+  proved require is_queue(queue.items(), self, size) and keeps_in_bounds(corners, @bounds, size)
+  proved require is_in_largest_grid(obstacle) and is_in_largest_grid(corners)
+  proved require overlap(corners, corners_blocked_by(obstacle, size))
   claim never panics
   claim is_queue(queue.items(), self, size)
   claim spot_count(queue.items()) < spot_count((old queue).items()) + corners.width * corners.height
@@ -165,7 +201,7 @@ fn Room.offer_around(
 
 // Queues the spots whose top left cells are in a rectangle, unless it's empty.
 fn Room.offer(self, edit queue: Heap<Candidates>, corners: Rect, size: Extent) {
-  proved require is_queue(queue.items(), self, size) and keeps_in_bounds(corners, self, size)
+  proved require is_queue(queue.items(), self, size) and keeps_in_bounds(corners, @bounds, size)
   claim never panics
   claim is_queue(queue.items(), self, size)
   claim spot_count(queue.items())
@@ -188,7 +224,8 @@ internal fn Room.has_spot(self, size: Extent) -> Bool {
   claim terminates
   claim result == any spot: Rect { @fits(spot, size) }
 
-  @best_spot(size, Obstacles.new(@bounds)) is not none
+  var nobody = Crowd.new(@bounds)
+  @best_spot(size, edit nobody) is not none
 }
 
 // Whether a rectangle is in the room and overlaps nothing that's taken. It may be anywhere, even so

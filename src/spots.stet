@@ -39,6 +39,23 @@ pub spec fn Candidates.has_its_best(self, size: Extent, label: Rect) -> Bool {
     }
 }
 
+// Whether a spot is inside a box, wherever its top left cell is among the corners.
+pub spec fn keeps_in_bounds(corners: Rect, bounds: Rect, size: Extent) -> Bool {
+  1 <= size.width <= bounds.width
+    and 1 <= size.height <= bounds.height
+    and corners.width >= 0
+    and corners.height >= 0
+    and bounds.x <= corners.x
+    and bounds.y <= corners.y
+    and corners.x + corners.width + size.width - 1 <= bounds.x + bounds.width
+    and corners.y + corners.height + size.height - 1 <= bounds.y + bounds.height
+}
+
+// The top left cells of all the spots of a size that are inside a box.
+pub fn corners_within(bounds: Rect, size: Extent) -> Rect {
+  Rect { ..bounds, width: bounds.width - size.width + 1, height: bounds.height - size.height + 1 }
+}
+
 // The top left cells of all the spots of a size that overlap an obstacle.
 pub fn corners_blocked_by(obstacle: Rect, size: Extent) -> Rect {
   Rect {

@@ -1,5 +1,6 @@
 // Why a room has just its region's cells, and why the search finds the best spot. Each free spot
-// stays among the queue's candidates, so none can be better than the first one in the queue.
+// stays among the queue's candidates until one as good has been found, so none can be better than
+// both that and the first one in the queue.
 
 part of room
 
@@ -53,21 +54,9 @@ proof fn walls_leave_the_region(room: Room, curve: Curve, steps: Span, spot: Rec
   }
 }
 
-// Whether a spot is inside the room's box, wherever its top left cell is among the corners.
-spec fn keeps_in_bounds(corners: Rect, room: Room, size: Extent) -> Bool {
-  1 <= size.width <= room.bounds.width
-    and 1 <= size.height <= room.bounds.height
-    and corners.width >= 0
-    and corners.height >= 0
-    and room.bounds.x <= corners.x
-    and room.bounds.y <= corners.y
-    and corners.x + corners.width + size.width - 1 <= room.bounds.x + room.bounds.width
-    and corners.y + corners.height + size.height - 1 <= room.bounds.y + room.bounds.height
-}
-
 spec fn is_queue(items: [Candidates], room: Room, size: Extent) -> Bool {
   is_heap(items, comes_first) and every item in items {
-    keeps_in_bounds(item.corners, room, size) and item.has_its_best(size, room.label)
+    keeps_in_bounds(item.corners, room.bounds, size) and item.has_its_best(size, room.label)
   }
 }
 
