@@ -1,7 +1,7 @@
 // Places captions on crowded maps, and fails if any takes more than a few seconds.
 
 import random
-import regions { Answer, Extent, Layout, Range, Request, Span }
+import regions { Answer, Caption, Extent, Layout, Range, Rect, Request, Span }
 import ./drawn { crowded_map, disk }
 import ./timer { Timer }
 
@@ -115,6 +115,29 @@ fn deep_chains(edit timer: Timer) {
   check(is_at(answers[99_999], 3653, 158))
 }
 
+// Each request has its old place's size, and all of them should keep their places.
+fn redraw(edit timer: Timer, title: Str, places: [Rect]) {
+  side = (1 << 31) - 1
+  map = Layout.new(side, side, Span { start: 0, end: 1 }, [Range { start: 0, end: 1 }])
+  requests = places.map(place => Request {
+    range: 0,
+    sizes: [Extent { width: place.width, height: place.height }],
+    old_place: place,
+  })
+
+  answers = timer.place(title, map, requests, 0) else return
+  check(answers == places.map(rect => Answer.placed(Caption { rect, size: 0 })))
+}
+
+fn long_rows(edit timer: Timer) {
+  redraw(edit timer, "100,000 long rows in mixed order", List.filled_by(100_000, k => Rect {
+    x: k * 2_654_435_761 % (1 << 30),
+    y: k * 7919 % 100_000,
+    width: 1 << 30,
+    height: 1,
+  }))
+}
+
 fn main() -> u8 {
   (map, requests) = backup(10)
   var timer = Timer.new(map, requests, 1)
@@ -125,6 +148,7 @@ fn main() -> u8 {
   marks_of_many_widths(edit timer)
   more_marks_than_fit(edit timer)
   deep_chains(edit timer)
+  long_rows(edit timer)
 
   var rng = random.new(1)
   for _ in 0..16 {
