@@ -1,7 +1,7 @@
 // Draws crowded maps at random, so that the times don't depend on the shape of a few examples.
 
 import random
-import regions { Extent, Layout, Range, Request, Span }
+import regions { Extent, Layout, Range, Rect, Request, Span }
 
 pub data Crowded { title: Text, map: Layout, requests: List<Request>, gap: Int }
 
@@ -60,4 +60,24 @@ pub fn crowded_map(edit rng: random.Rng) -> Crowded {
     requests,
     gap: rng.below(3),
   }
+}
+
+// 100,000 places on the largest grid that don't overlap, in mixed order. They're rows, columns or
+// some of each, of any length and thickness, though none is twice as long as another.
+pub fn stacked_places(edit rng: random.Rng) -> (Text, List<Rect>) {
+  (length, thickness) = (1 << (29 - 2 * rng.below(6)), 1 << rng.below(4))
+  (kind, rows) = [("rows", 100_000), ("columns", 0), ("rows and columns", 50_000)][rng.below(3)]
+  stack = 100_000 * thickness
+  var places = List.filled_by(100_000, i => {
+    (along, across) = (stack + rng.below(1 << 29), i * thickness)
+    long = length + rng.below(length)
+    if i < rows {
+      Rect { x: along, y: across, width: long, height: thickness }
+    } else {
+      Rect { x: across, y: along, width: thickness, height: long }
+    }
+  })
+
+  rng.shuffle(edit places)
+  ("{kind} of at least {length} by {thickness}", places)
 }

@@ -2,7 +2,7 @@
 
 import random
 import regions { Answer, Caption, Extent, Layout, Range, Rect, Request, Span }
-import ./drawn { crowded_map, disk }
+import ./drawn { crowded_map, disk, stacked_places }
 import ./timer { Timer }
 
 fn screen(size: Int, ranges: [Range]) -> Layout {
@@ -154,6 +154,11 @@ fn main() -> u8 {
   for _ in 0..16 {
     case = crowded_map(edit rng)
     _ = timer.place(case.title, case.map, case.requests, case.gap)
+  }
+
+  for _ in 0..12 {
+    (title, places) = stacked_places(edit rng)
+    redraw(edit timer, title, places)
   }
 
   if timer.late_count == 0 { 0 } else { 1 }
