@@ -10,7 +10,7 @@ pub type Obstacles { grid: Rect, tree: Tree }
 
 // Each node stands for a part of the grid, and keeps the first rectangle that came to it. Later
 // ones go on to the half of that part that has their middle. So whatever order they come in, the
-// tree is no deeper than a grid can be halved, unless they share their middles.
+// tree is no deeper than a grid can be halved, unless they pile up on each other's middles.
 type Tree = empty | node(Node)
 
 // `bounds` encloses all of the rectangles in the node and under it.
@@ -85,7 +85,7 @@ fn Tree.add(edit self, rect: Rect, part: Rect) {
   }
 
   node.bounds = enclosing(node.bounds, rect)
-  (low, high) = halves_of(part)
+  (low, high) = halves_of(part, node.rect)
   if rect.x + rect.width / 2 >= high.x and rect.y + rect.height / 2 >= high.y {
     node.high.add(rect, high)
   } else {
@@ -93,9 +93,10 @@ fn Tree.add(edit self, rect: Rect, part: Rect) {
   }
 }
 
-// Cuts across the longer side.
-fn halves_of(part: Rect) -> (Rect, Rect) {
-  if part.width >= part.height {
+// Cuts across the side that leaves more room beside a rectangle. Long rows reach into both halves
+// of a part that's no wider than they are, so cutting it that way would have a search visit both.
+fn halves_of(part: Rect, rect: Rect) -> (Rect, Rect) {
+  if part.width - rect.width >= part.height - rect.height {
     half = part.width / 2
     (Rect { ..part, width: half }, Rect { ..part, x: part.x + half, width: part.width - half })
   } else {

@@ -42,3 +42,15 @@ test "cells that are added in order, in a corner of the largest grid, make a sha
 
   expect obstacles.tree.depth() <= 63
 }
+
+test "long rows or columns that are added in order make a shallow tree" {
+  side = (1 << 31) - 1
+  (length, is_row) = (each(2, 1 << 15, side), each(true, false))
+  var obstacles = Obstacles.new(Rect { x: 0, y: 0, width: side, height: side })
+  for i in 0..1600 {
+    row = Rect { x: 0, y: i, width: length, height: 1 }
+    obstacles.add(if is_row { row } else { Rect { x: i, y: 0, width: 1, height: length } })
+  }
+
+  expect obstacles.tree.depth() <= 63
+}
