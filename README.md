@@ -150,7 +150,30 @@ These hold for every grid, sequence and list of ranges.
 
 The proofs take it that memory and the stack don't run out, and that Stet's standard library, such as its sorts, does what it says. Nothing is proved about time or memory, or about the demo.
 
-Your own claims can rest on those that are written in the package's functions. Your release then proves them again, which takes about 20 s the first time. But many of the rules above are proved by lemmas in src/proofs/, which your program can't import. So a claim of yours that needs one, such as that `step_at` undoes `cell_at` or that `cell_of` gives a cell that shows the position, may not be provable.
+### Resting your own claims on these
+Your own claims can rest on those that are written in the package's functions, with no need to cite them. They include the round trips and the path's steps, so a program that has these lemmas can be released:
+
+```stet
+import local/regions { Cell, Curve, Layout }
+
+pub proof fn the_mappings_agree(curve: Curve, step: Int, cell: Cell, map: Layout, position: Int) {
+  // A step's cell has that step, and a cell's step has that cell.
+  claim if curve.cell_at(step) is some(here) { curve.step_at(here) == step }
+  claim if curve.step_at(cell) is some(at) { curve.cell_at(at) == cell }
+
+  // The cells of two consecutive steps share a side.
+  claim if curve.cell_at(step) is some(here) and curve.cell_at(step + 1) is some(next) {
+    (here.x - next.x).abs() + (here.y - next.y).abs() == 1
+  }
+
+  // A position's cell shows that position.
+  claim if map.cell_of(position) is some(first) {
+    map.positions_at(first) is some(shown) and shown.start <= position < shown.end
+  }
+}
+```
+
+Your release proves again what it relies on, which takes about 20 s the first time. Many of the other rules above are proved by lemmas in src/proofs/, which your program can't import. So a claim of yours that needs one, such as that a region is compact, may not be provable.
 
 `must not panic` can't be used on code that calls `Layout.new`, `rects_of` or `place_captions`, since their recursion has no proved depth. Write `claim never panics except ["deep recursion"]` there.
 

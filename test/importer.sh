@@ -24,3 +24,9 @@ for example in 1 2; do
   readme_block text $example > expected.txt
   out/main | diff expected.txt -
 done
+
+# The third example has every rule that README.md offers to an importer's proofs.
+readme_block stet 3 > src/main.stet
+grep -q 'claim' src/main.stet
+printf '\nfn main() {}\n' >> src/main.stet
+stet release
