@@ -100,6 +100,17 @@ pub fn Curve.cell_at(self, step: Int) -> Cell? {
   claim if result is some(cell) { 0 <= cell.x < @width and 0 <= cell.y < @height }
   claim if result is some(cell) { cell == @visits(step) }
 
+  // The round trips are claimed here, since an importer's proofs can't see the lemmas.
+  claim if result is some(cell) { @step_of(cell) == step } by {
+    each_step_has_its_own_cell(self, step)
+  }
+
+  claim if result is some(cell) and step + 1 < @width * @height {
+    share_side(cell, @visits(step + 1))
+  } by {
+    each_step_crosses_a_side(self, step)
+  }
+
   if @body.has_step(step) { return @body.cell_at(step) }
   if @tail is some(tail) and tail.has_step(step) { tail.cell_at(step) } else { none }
 }
@@ -110,6 +121,7 @@ pub fn Curve.step_at(self, cell: Cell) -> Int? {
   claim terminates
   claim (result is not none) == (0 <= cell.x < @width and 0 <= cell.y < @height)
   claim if result is some(step) { 0 <= step < @width * @height and step == @step_of(cell) }
+  claim if result is some(step) { @visits(step) == cell } by { each_cell_is_visited(self, cell) }
 
   if @body.rect.has(cell) { return @body.step_at(cell) }
   if @tail is some(tail) and tail.rect.has(cell) { tail.step_at(cell) } else { none }

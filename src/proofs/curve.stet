@@ -20,7 +20,6 @@ spec fn fill_grid(body: Block, tail: Block?, width: Int, height: Int) -> Bool {
 // No cell is visited twice.
 pub proof fn each_step_has_its_own_cell(curve: Curve, step: Int) {
   require 0 <= step < curve.width * curve.height
-  claim curve.cell_at(step) is some(cell) and curve.step_at(cell) == step
   claim curve.step_of(curve.visits(step)) == step
 
   if curve.body.has_step(step) { block.step_leads_back(curve.body, step) }
@@ -32,7 +31,6 @@ pub proof fn each_step_has_its_own_cell(curve: Curve, step: Int) {
 // No cell is left out.
 pub proof fn each_cell_is_visited(curve: Curve, cell: Cell) {
   require 0 <= cell.x < curve.width and 0 <= cell.y < curve.height
-  claim curve.step_at(cell) is some(step) and curve.cell_at(step) == cell
   claim curve.visits(curve.step_of(cell)) == cell
 
   if curve.body.rect.has(cell) { block.cell_leads_back(curve.body, cell) }
@@ -44,9 +42,6 @@ pub proof fn each_cell_is_visited(curve: Curve, cell: Cell) {
 // The path never jumps, even diagonally.
 pub proof fn each_step_crosses_a_side(curve: Curve, step: Int) {
   require 0 <= step < curve.width * curve.height - 1
-  claim curve.cell_at(step) is some(here)
-    and curve.cell_at(step + 1) is some(next)
-    and share_side(here, next)
   claim share_side(curve.visits(step), curve.visits(step + 1))
 
   block.ends_are_corners(curve.body)
@@ -56,6 +51,24 @@ pub proof fn each_step_crosses_a_side(curve: Curve, step: Int) {
 
     // The corners cover the step from the body to the tail, and this covers those inside it.
     if tail.has_step(step) { block.steps_share_a_side(tail, step) }
+  }
+}
+
+// The same three rules, in terms of the methods. Those cite the lemmas above, which therefore can't
+// call them.
+pub proof fn callers_see_such_a_path(curve: Curve, step: Int, cell: Cell) {
+  claim if 0 <= step < curve.width * curve.height {
+    curve.cell_at(step) is some(here) and curve.step_at(here) == step
+  }
+
+  claim if 0 <= cell.x < curve.width and 0 <= cell.y < curve.height {
+    curve.step_at(cell) is some(at) and curve.cell_at(at) == cell
+  }
+
+  claim if 0 <= step < curve.width * curve.height - 1 {
+    curve.cell_at(step) is some(here)
+      and curve.cell_at(step + 1) is some(next)
+      and share_side(here, next)
   }
 }
 

@@ -189,18 +189,6 @@ pub proof fn a_parent_has_a_region(
   }
 }
 
-pub proof fn a_position_is_shown_in_its_cell(map: Layout, position: Int) {
-  claim if map.cell_of(position) is some(cell) {
-    map.positions_at(cell) is some(shown) and shown.has(position)
-  }
-
-  if map.scale.sequence.has(position) {
-    step = map.scale.steps_at(position).start
-    curve.each_step_has_its_own_cell(map.curve, step)
-    scale.steps_and_positions_agree(map.scale, step, position)
-  }
-}
-
 // Every cell that shows a position is in each region whose range has that position.
 pub proof fn a_position_is_shown_in_its_regions(
   width: Int,
