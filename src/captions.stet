@@ -5,10 +5,10 @@ part proofs/captions
 import ./crowd { Crowd }
 import ./curve { Curve }
 import ./geometry { Extent, Rect }
-import ./rects { share_cells }
+import ./rects { encloses, share_cells }
 import ./region { Region, are_in_order, is_in_grid, is_inside }
 import ./room { Room }
-import ./spots { has_size, is_better_spot }
+import ./spots { Candidates, corners_within, has_size, is_better_spot }
 
 // Asks for one caption in the region of the range with this index. Its sizes come best first.
 // `old_place` is the rectangle that the caption had last time, which it keeps if it can.
@@ -203,7 +203,8 @@ internal fn answer_requests(
   gap: Int,
 ) -> List<Answer> {
   proved require can_be_searched(curve, regions)
-  proved require gap >= 0 and every request in requests { have_cells(request.sizes) }
+  proved require gap >= 0
+  proved require every request in requests { request.sizes.size >= 1 and have_cells(request.sizes) }
   claim never panics except ["deep recursion"]
   claim terminates
   claim are_right(result, requests, gap, curve, regions)
@@ -237,7 +238,8 @@ fn Board.new(curve: Curve, gap: Int) -> Board {
 }
 
 fn Board.answer(edit self, request: Request, regions: [Region]) -> Answer {
-  proved require can_be_searched(@curve, regions) and have_cells(request.sizes)
+  proved require can_be_searched(@curve, regions)
+  proved require request.sizes.size >= 1 and have_cells(request.sizes)
   claim never panics except ["deep recursion"]
   claim terminates
   claim @answers == old @answers and @curve == old @curve and @gap == old @gap
@@ -247,6 +249,10 @@ fn Board.answer(edit self, request: Request, regions: [Region]) -> Answer {
   region = find_region(regions, request.range) else return :no_region
   prove every spot: Rect {
     if is_inside(@curve, region.steps, spot) { is_in_grid(@curve, spot) }
+  }
+
+  if request.old_place is none and @centered(request.sizes[0], region.label) is some(rect) {
+    return :placed(Caption { rect, size: 0 })
   }
 
   room = Room.new(@curve, region.steps, region.label)
@@ -268,6 +274,28 @@ fn Board.answer(edit self, request: Request, regions: [Region]) -> Answer {
   }
 
   if request.sizes.any(size => room.has_spot(size)) { :crowded_out } else { :too_large }
+}
+
+// The best spot of a size in the whole grid, if it's free and inside the label. Most names have
+// that one, and finding it doesn't need the region's walls, which are most of a request's time.
+fn Board.centered(self, size: Extent, label: Rect) -> Rect? {
+  proved require size.width >= 1 and size.height >= 1 and is_in_grid(@curve, label)
+  claim never panics except ["deep recursion"]
+  claim terminates
+  claim if result is some(best) {
+    has_size(best, size)
+      and encloses(label, best)
+      and not @crowd.taken.blocks(best)
+      and every spot: Rect {
+        if has_size(spot, size) and is_in_grid(@curve, spot) {
+          not is_better_spot(spot, best, label)
+        }
+      }
+  }
+
+  if size.width > label.width or size.height > label.height { return none }
+  spot = Candidates.new(corners_within(@crowd.grid, size), size, label).spot
+  if @crowd.taken.in_the_way_of(spot) is none { spot } else { none }
 }
 
 fn Board.record(edit self, answer: Answer) {

@@ -139,8 +139,11 @@ fn long_rows(edit timer: Timer) {
 }
 
 fn main() -> u8 {
-  (map, requests) = backup(10)
-  var timer = Timer.new(map, requests, 1)
+  started = Clock.monotonic()
+  check(backup(10).0.regions.size == 100_000)
+  var timer = Timer.new(Clock.monotonic() - started)
+  Console.print("each map has {timer.limit}")
+
   parents_first(edit timer)
   children_first(edit timer)
   folders_with_files_of_their_own(edit timer)

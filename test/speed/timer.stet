@@ -3,15 +3,11 @@
 import regions { Answer, Layout, Request }
 import tasks { Limits }
 
-pub type Timer { limit: Duration, pub readonly late_count: Int = 0 }
+pub type Timer { pub readonly limit: Duration, pub readonly late_count: Int = 0 }
 
-// A few seconds are five, on a machine where this ordinary map takes a quarter of one. A slower or
-// busier machine gets longer.
-pub fn Timer.new(map: Layout, requests: [Request], gap: Int) -> Timer {
-  started = Clock.monotonic()
-  if map.place_captions(requests, gap).size != requests.size { panic("a request wasn't answered") }
-  Timer { limit: max(5s, (Clock.monotonic() - started) * 20) }
-}
+// A few seconds are five, on a machine that lays out 100,000 ranges in a quarter of a second.
+// `yardstick` is how long that took here, so a slower or busier machine gets longer.
+pub fn Timer.new(yardstick: Duration) -> Timer { Timer { limit: max(5s, yardstick * 20) } }
 
 // Returns the answers, or none if they took too long. Only the processor's time is counted, since
 // other scripts run alongside.
