@@ -99,14 +99,31 @@ A *spot* is a rectangle of the size asked for, wholly inside the range's region.
 | `too_large` | None of the sizes has a spot, even with no other captions. |
 | `crowded_out` | Some size has a spot, but none has a free one. |
 
-A request's time depends on how many captions it has to look past, and not on the number of cells. Requests for 100,000 ranges of a disk, on a 4K screen's pixels, take about half a second in either order. But thousands of captions that all want the same place each look past the rest: 3,000 in one region take about a second, and 10,000 take twelve.
-
 ### Redrawing
 To keep names still when you draw a map again, give each request the rectangle that its caption had last time, as in `Request { range, sizes, old_place: caption.rect }`. A new scan may renumber your ranges, so remember the rectangles by name.
 
 When its turn comes, a request keeps its old place if that's a free spot of one of its sizes, even if an earlier size would fit or another spot is nearer to the label's center. The answer is `placed`, with the first size that matches. Otherwise the request is settled as if it had no old place, so a caption does move once its place is no longer wholly inside its region. An old place holds no room before its turn, and is never bad input.
 
-Redrawing those 100,000 ranges takes about as long as drawing them did. The slowest old places that we've found are 100,000 rows that are each a billion cells wide, stacked at random offsets in one region. They take a minute.
+### Speed
+The time doesn't depend on the number of cells. In a crowded region, each different size has to look past the captions in its way once, however many requests list it. These times are for an optimized build, and the grid is 3840 by 2160 unless another is named.
+
+| Input | Time |
+|-|-|
+| 100,000 ranges of an ordinary disk, in either order, drawn afresh or redrawn | 0.1 to 0.4 s |
+| 100,000 files, and then ten to a hundred folders around them that each list 75 sizes | 1.6 s |
+| 100,000 folders of one size, in chains that are 1,000 to 100,000 deep | 0.7 to 1.6 s |
+| 30,000 captions in one region, of one size or of twenty | 0.5 or 1.1 s |
+| 100,000 old places that are rows of 2^30 by 1, in mixed order on the largest grid | 0.1 s |
+
+These kinds of input are still slow:
+
+| Kind | Example | Time |
+|-|-|-|
+| Very many captions in one region | 100,000 of twenty sizes, or 300,000 of one | 6 or 8 s |
+| Hundreds of different sizes in one crowded region, so round your sizes if you can | 30,000 captions of 200 sizes, or of 2,000 | 7 or 15 s |
+| | 10,000 captions on the largest grid, each with a size of its own | 35 s, and 0.4 GB |
+| Thousands of folders that each try dozens of sizes among their files | 10,000 nested folders that list 75 sizes, after 90,000 files | 13 s |
+| Old places that are very long rows or columns, mixed in with short ones | 100,000 rows in one stack on the largest grid, from 1 to 2^30 long | 10 to 45 s |
 
 ## What's proved
 These hold for every grid, sequence and list of ranges.
@@ -175,14 +192,17 @@ pub proof fn the_mappings_agree(curve: Curve, step: Int, cell: Cell, map: Layout
 
 Your release proves again what it relies on, which takes about 20 s the first time. Many of the other rules above are proved by lemmas in src/proofs/, which your program can't import. So a claim of yours that needs one, such as that a region is compact, may not be provable.
 
+A library for another language can't hand this package's types on, so copy what it needs into types of its own.
+
 `must not panic` can't be used on code that calls `Layout.new`, `rects_of` or `place_captions`, since their recursion has no proved depth. Write `claim never panics except ["deep recursion"]` there.
 
 ## What's only tested
 - The box around a region is at most three times as long as it has to be, which is tighter than what's proved. That's tested on random stretches in grids of every size. The worst one that a search has found is 2.83 times.
 - A square whose side is a power of two gets Hilbert's own curve.
-- `Curve.rects_of` gives at most three rectangles for each binary digit of the number of cells. Its recursion is some 60 calls deep at most. The only other recursion is in the tree of placed captions, which is about as deep.
+- `Curve.rects_of` gives at most three rectangles for each binary digit of the number of cells. Its recursion is some 60 calls deep at most. The only other recursions are in the tree of placed captions, which is about as deep, and in each size's tree of free spots, which stays within 120 levels in the tests.
 - The wording of a failure.
 - Cells show even runs of positions wherever no region's edge has moved them.
-- A program that imports the package can be released. test/importer.sh tries the examples above, and test/importer_claims.sh a program with claims of its own.
+- A program that imports the package can be released. test/importer.sh tries the examples above, and test/importer_claims.sh and test/importer_round_trips.sh try programs with claims of their own.
+- How long captions take. test/speed.sh gives a few seconds each to deep disks, crowded regions and long old places, some of them drawn at random.
 
 Most of what's proved is tested too, against slow versions: cell by cell on small grids, and by rectangles on grids and sequences of any size. test/large.stet runs a million ranges, the largest grid, and ranges nested 100,000 deep, and prints how long each took. test/captions.stet does the same for 100,000 captions, and redraws them after a new scan.
