@@ -263,7 +263,6 @@ fn Board.answer(edit self, request: Request, regions: [Region]) -> Answer {
   }
 
   for i, size in request.sizes {
-    invariant @crowd.grid == old @crowd.grid and @crowd.taken == old @crowd.taken
     invariant every tried in request.sizes[..i] {
       every spot: Rect {
         if is_spot(spot, tried, @curve, region) { @crowd.taken.blocks(spot) }

@@ -226,7 +226,6 @@ pub proof fn a_position_maps_to_its_first_cell(map: Layout, position: Int, cell:
   }
 
   if map.scale.sequence.has(position) and map.curve.step_at(cell) is some(step) {
-    curve.each_step_has_its_own_cell(map.curve, map.scale.steps_at(position).start)
     scale.steps_and_positions_agree(map.scale, step, position)
   }
 }
