@@ -42,7 +42,9 @@ demo/ draws a whole disk as an SVG picture, with names for its folders, its albu
     stet build demo/main.stet -o tmp/demo && tmp/demo 151 90 > tmp/disk.svg
 
 ## The calls
-A `Span` or a `Range` includes its start and not its end. A range is known by its index in your list, and its `parent` is the index of an earlier one. Ranges may leave gaps, and siblings may come in any order. Cell (0, 0) is at the top left, and an outline's point (x, y) is the top left corner of cell (x, y).
+A `Span` or a `Range` includes its start and not its end. A range is known by its index in your list, and its `parent` is the index of an earlier one. Ranges may leave gaps, and siblings may come in any order. Cell (0, 0) is at the top left, and an outline's point (x, y) is the top left corner of cell (x, y). An outline doesn't repeat its first point.
+
+A small range has the cell of its middle position, which other small ranges may share. An empty range is accepted, never overlaps anything, and is small. It has the cell of the position where it starts, or of the one before if that's the end of its parent or the sequence. Inside an empty parent, it has the parent's cell.
 
 | Call | What it gives |
 |-|-|
@@ -90,7 +92,9 @@ photos: size 0 at 0,3
 photos/raw: size 1 at 0,0
 ```
 
-A *spot* is a rectangle of the size asked for, wholly inside the range's region. It's *free* if at least `gap` whole columns, or whole rows, lie between it and each earlier caption. Each request in turn, unless it keeps an old place (see Redrawing), takes the first of its sizes that has a free spot. Of those spots, it takes the one whose center is nearest to the label's, then the highest, and then the leftmost.
+A *spot* is a rectangle of the size asked for, never turned or scaled, that's wholly inside the range's region. It may reach outside the label, and lie over the range's children. It's *free* if at least `gap` whole columns, or whole rows, lie between it and each earlier caption. No gap is kept from a region's edge, and sizes and gaps have no upper limit.
+
+Each request in turn, unless it keeps an old place (see Redrawing), takes the first of its sizes that has a free spot. Of those spots, it takes the one whose center is nearest to the label's in a straight line, then the highest, and then the leftmost. A request that isn't placed takes no room.
 
 | Answer | Meaning |
 |-|-|
@@ -151,7 +155,7 @@ These hold for every grid, sequence and list of ranges.
 - Every position has a cell, and every cell shows at least one position. `cell_of` gives the first cell that shows a position.
 - A cell shows the position at its middle. If it shows several, they stop short of the middles of the cells before and after it on the path.
 - If a range has a region, all of its positions are shown in that region, and each of the region's cells shows at least one of them.
-- A small range has the cell of its middle position, or if it's empty, of the one that NOTES.md names. That cell is inside the region of each ancestor that has one, though it may be in a sibling's region too.
+- A small range has the cell of its middle position, or if it's empty, of the position that's named under The calls. That cell is inside the region of each ancestor that has one, though it may be in a sibling's region too.
 - `range_at` gives the innermost region that has a cell, and none only if no region has it.
 - `Layout.rects_of` covers each cell that shows any of the positions once, and no others.
 

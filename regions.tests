@@ -198,7 +198,7 @@ test "a small range has the cell of its middle, or of the nearest position if it
   }
 }
 
-// The position whose cell should stand for a small range, as NOTES.md words it.
+// The position whose cell should stand for a small range, as README.md words it.
 fn Sample.standing_for(self, index: Int) -> Int {
   Range { start, end, parent } = @given[index]
   if start < end { return Int((i128(start) + end).floor_div(2)) }

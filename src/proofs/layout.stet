@@ -29,7 +29,7 @@ spec fn is_innermost(regions: [Region], step: Int, owner: Int?) -> Bool {
     }
 }
 
-// The position whose cell stands for a small range, as NOTES.md words it.
+// The position whose cell stands for a small range, as README.md words it.
 spec fn position_for(sequence: Span, ranges: [Range], index: Int) -> Int {
   require are_nested(sequence, ranges) and 0 <= index < ranges.size
   decreases index
