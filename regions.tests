@@ -1,7 +1,7 @@
 import random
+import ./src/generators { any_curve, any_scale }
 import ./src/plain {
-  answers_by_trying, any_curve, any_scale, best_label, cells_of, is_covered_by, is_outline_of,
-  likely_spots, spots_in,
+  answers_by_trying, best_label, cells_of, is_covered_by, is_outline_of, likely_spots, spots_in,
 }
 
 test "a disk's folders get regions, and a tiny file gets a cell to stand for it" {

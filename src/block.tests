@@ -1,5 +1,5 @@
 import random
-import ./plain { any_curve }
+import ./generators { any_curve }
 
 // That's what keeps a lookup quick, and the recursion in `add_rects` shallow.
 test "even the largest parts of a block are one cell broad after 64 splits" (seed: u64) {

@@ -1,5 +1,5 @@
 import random
-import ./plain { any_curve, any_stretch }
+import ./generators { any_curve, any_stretch }
 
 fn path(width: Int, height: Int) -> List<Cell> {
   curve = Curve.new(width, height)

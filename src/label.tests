@@ -1,7 +1,8 @@
 import random
 import ./curve { Curve }
 import ./geometry { Span }
-import ./plain { any_curve, any_stretch, best_label, best_label_of_rects, cells_of }
+import ./generators { any_curve, any_stretch }
+import ./plain { best_label, best_label_of_rects, cells_of }
 
 fn label(curve: Curve, steps: Span) -> Rect { largest_rect(Mask.new(curve.rects_of(steps))) }
 

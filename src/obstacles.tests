@@ -1,5 +1,6 @@
 import random
-import ./plain { any_rect, any_scale, share_a_cell }
+import ./generators { any_rect, any_scale }
+import ./plain { share_a_cell }
 
 fn Tree.depth(self) -> Int {
   if self is :node(node) { 1 + max(node.low.depth(), node.high.depth()) } else { 0 }

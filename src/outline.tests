@@ -1,7 +1,8 @@
 import random
 import ./curve { Curve }
 import ./geometry { Rect, Span }
-import ./plain { any_curve, any_stretch, cells_of, is_outline_of, is_outline_of_rects }
+import ./generators { any_curve, any_stretch }
+import ./plain { cells_of, is_outline_of, is_outline_of_rects }
 
 fn is_traced_right(curve: Curve, steps: Span) -> Bool {
   is_outline_of(trace_outline(Mask.new(curve.rects_of(steps))), cells_of(curve, steps))

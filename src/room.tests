@@ -1,5 +1,6 @@
 import random
-import ./plain { any_rect, any_scale, any_stretch, cells_of, nearest_spot, share_a_cell, spots_in }
+import ./generators { any_rect, any_scale, any_stretch }
+import ./plain { cells_of, nearest_spot, share_a_cell, spots_in }
 import ./region { trace_region }
 
 fn crowd_of(curve: Curve, rects: [Rect]) -> Crowd {

@@ -1,5 +1,6 @@
 import random
-import ./plain { any_rect, any_scale, nearest_spot, share_a_cell }
+import ./generators { any_rect, any_scale }
+import ./plain { nearest_spot, share_a_cell }
 
 fn Vacancies.depth(self) -> Int {
   if @parts is :pair(low, high) { 1 + max(low.depth(), high.depth()) } else { 0 }
