@@ -7,6 +7,16 @@ import ./geometry { Cell, Extent, Point, Rect, Span }
 import ./layout { Layout }
 import ./region { Region }
 
+// A range's region, or none if it's a small range.
+pub fn region_of(map: Layout, range: Int) -> read Region? {
+  map.regions.first_where(region => region.range == range)
+}
+
+// The last range whose region has a step, which is the innermost.
+pub fn owner_of(map: Layout, step: Int) -> Int? {
+  map.regions.last_where(region => region.steps.has(step))?.range
+}
+
 pub fn cells_of(curve: Curve, steps: Span) -> List<Cell> {
   List.filled_by(steps.size(), i => curve.cell_at(steps.start + i) else panic("a step has no cell"))
 }
@@ -150,7 +160,7 @@ fn kept_caption(map: Layout, request: Request, placed: [Rect], gap: Int) -> Capt
   rect = try request.old_place
   size =
     try request.sizes.find_where(size => size.width == rect.width and size.height == rect.height)
-  region = try map.regions.first_where(region => region.range == request.range)
+  region = try region_of(map, request.range)
   if not is_covered_by(rect, map.curve.rects_of(region.steps)) { return none }
   if placed.all(other => keep_the_gap(rect, other, gap)) { Caption { rect, size } } else { none }
 }
@@ -172,7 +182,7 @@ pub fn answers_by_trying(
     }
 
     var answer = Answer.no_region
-    if map.regions.first_where(region => region.range == request.range) is some(region) {
+    if region_of(map, request.range) is some(region) {
       answer = :too_large
       for i, size in request.sizes {
         spots = spots_of(region, size, placed)

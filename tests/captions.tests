@@ -3,7 +3,7 @@
 import random
 import regions { Extent, Layout, Range, Rect, Request, Span }
 import /src/generators { any_curve, any_scale }
-import /src/plain { answers_by_trying, is_covered_by, likely_spots, spots_in }
+import /src/plain { answers_by_trying, is_covered_by, likely_spots, region_of, spots_in }
 import ./samples { Sample, Side, large_sample, sample }
 
 // Requests for any of the ranges. Their sizes run from one cell to a little more than the label.
@@ -11,7 +11,7 @@ fn Sample.any_requests(self, count: Int, edit rng: random.Rng) -> List<Request> 
   if @given.is_empty() { return [] }
   List.filled_by(count, _ => {
     range = rng.below(@given.size)
-    label = @map.regions.first_where(region => region.range == range)?.label
+    label = region_of(@map, range)?.label
     (width, height) = (label?.width else 1, label?.height else 1)
     sizes = List.filled_by(1 + rng.below(3), _ => Extent {
       width: any_side(edit rng, width + width / 4 + 1),
@@ -33,7 +33,7 @@ fn Sample.with_any_old_places(self, requests: [Request], edit rng: random.Rng) -
     if rng.below(4) == 0 { return request }
     sizes = if rng.below(8) == 0 { requests[rng.below(requests.size)].sizes } else { request.sizes }
     Extent { width, height } = sizes[rng.below(sizes.size)]
-    label = @map.regions.first_where(region => region.range == request.range)?.label
+    label = region_of(@map, request.range)?.label
       else Rect { x: 0, y: 0, width: @map.curve.width, height: @map.curve.height }
     x = any_start(edit rng, label.x, label.x + label.width - width)
     y = any_start(edit rng, label.y, label.y + label.height - height)

@@ -1,7 +1,7 @@
 // The mappings between positions, cells and ranges.
 
 import regions { Cell, Layout, Range, Rect, Region, Span }
-import /src/plain { cells_of }
+import /src/plain { cells_of, owner_of, region_of }
 import ./samples { Sample, Side, large_sample_on_any_grid, sample }
 
 test "a small range has the cell of its middle, or of the nearest position if it's empty" (
@@ -50,10 +50,7 @@ test "a position's cell shows it, and is in each region whose range has it" (
 
 test "a cell is owned by the innermost region that has it" (width: Side, height: Side, seed: u64) {
   case = sample(width, height, seed)
-  for step, cell in case.all_cells() {
-    expect case.map.range_at(cell)
-      == case.map.regions.last_where(region => region.steps.has(step))?.range
-  }
+  for step, cell in case.all_cells() { expect case.map.range_at(cell) == owner_of(case.map, step) }
 }
 
 test "a selection's rectangles hold the cells that show any of it" (
@@ -108,9 +105,7 @@ test "in a sequence of any size, a range's cells are in the regions around it" (
     expect case.map.cell_of(position) == small.cell
     var ancestor = case.given[small.range].parent
     while ancestor is some(i) {
-      if case.map.regions.first_where(region => region.range == i) is some(region) {
-        expect region.steps.has(case.step_of(position))
-      }
+      if region_of(case.map, i) is some(region) { expect region.steps.has(case.step_of(position)) }
 
       ancestor = case.given[i].parent
     }
@@ -122,8 +117,7 @@ test "in a sequence of any size, the owner changes right at a region's ends" (se
   for Region { steps, .. } in case.map.regions {
     for step in [steps.start - 1, steps.start, steps.end - 1, steps.end] {
       cell = case.map.curve.cell_at(step) else continue
-      expect case.map.range_at(cell)
-        == case.map.regions.last_where(region => region.steps.has(step))?.range
+      expect case.map.range_at(cell) == owner_of(case.map, step)
     }
   }
 }
