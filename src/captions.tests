@@ -4,7 +4,7 @@ import ./ranges { Range }
 
 // README.md's example. Range 0 has the bottom two rows and the top left 2 by 2, which is range 1's.
 // Range 2 is small.
-fn map_a() -> Layout {
+fn l_shaped_folder() -> Layout {
   Layout.new(4, 4, Span { start: 0, end: 1600 }, [
     Range { start: 0, end: 1200 },
     Range { start: 0, end: 400, parent: 0 },
@@ -13,7 +13,7 @@ fn map_a() -> Layout {
 }
 
 // Ranges 0 and 1 have the left and right halves, and range 2 has the top left 4 by 4.
-fn map_b() -> Layout {
+fn two_halves() -> Layout {
   Layout.new(8, 8, Span { start: 0, end: 64 }, [
     Range { start: 0, end: 32 },
     Range { start: 32, end: 64 },
@@ -34,16 +34,17 @@ fn at(x: Int, y: Int, width: Int, height: Int, size: Int = 0) -> Answer {
 }
 
 test "captions are centered on their labels, and a small range gets none" {
-  expect map_a().place_captions([ask(0, [(2, 1)]), ask(1, [(2, 1)]), ask(2, [(1, 1)])])
+  expect l_shaped_folder().place_captions([ask(0, [(2, 1)]), ask(1, [(2, 1)]), ask(2, [(1, 1)])])
     == [at(1, 2, 2, 1), at(0, 0, 2, 1), :no_region]
 }
 
 test "the first size that fits is used, even if it reaches outside the label" {
-  expect map_a().place_captions([ask(0, [(5, 1), (1, 3), (1, 1)])]) == [at(1, 1, 1, 3, size: 1)]
+  expect l_shaped_folder().place_captions([ask(0, [(5, 1), (1, 3), (1, 1)])])
+    == [at(1, 1, 1, 3, size: 1)]
 }
 
 test "a request that's crowded out or too large takes no room" {
-  expect map_a().place_captions([
+  expect l_shaped_folder().place_captions([
     ask(0, [(2, 3)]),
     ask(1, [(3, 1), (2, 2)]),
     ask(0, [(3, 3)]),
@@ -52,14 +53,14 @@ test "a request that's crowded out or too large takes no room" {
 }
 
 test "a child that comes first makes its parent give way" {
-  expect map_a().place_captions([ask(1, [(2, 2)]), ask(0, [(2, 3), (4, 1)])])
+  expect l_shaped_folder().place_captions([ask(1, [(2, 2)]), ask(0, [(2, 3), (4, 1)])])
     == [at(0, 0, 2, 2), at(0, 2, 4, 1, size: 1)]
 }
 
 test "the gap is kept from other ranges' captions, but not from an edge" {
   requests = [ask(0, [(4, 2)]), ask(1, [(4, 2)]), ask(2, [(3, 2)])]
-  expect map_b().place_captions(requests) == [at(0, 3, 4, 2), at(4, 3, 4, 2), at(0, 1, 3, 2)]
-  expect map_b().place_captions(requests, gap: 1)
+  expect two_halves().place_captions(requests) == [at(0, 3, 4, 2), at(4, 3, 4, 2), at(0, 1, 3, 2)]
+  expect two_halves().place_captions(requests, gap: 1)
     == [at(0, 3, 4, 2), at(4, 0, 4, 2), at(0, 0, 3, 2)]
 }
 
@@ -77,22 +78,26 @@ test "the largest grid takes any gap" {
 
 test "the first request at fault fails the call" {
   (good, flat, unknown) = (ask(0, [(1, 1)]), ask(2, [(1, 1), (0, 1)]), ask(3, [(1, 1)]))
-  expect map_a().place_captions([good, flat, unknown]) fails BadRequest.side_below_one(1, 1)
-  expect map_a().place_captions([good, unknown]) fails BadRequest.unknown_range(1)
-  expect map_a().place_captions([ask(-1, [])]) fails BadRequest.unknown_range(0)
-  expect map_a().place_captions([good, ask(2, []), unknown]) fails BadRequest.no_sizes(1)
-  expect map_a()
+  expect l_shaped_folder().place_captions([good, flat, unknown]) fails BadRequest.side_below_one(
+    1,
+    1,
+  )
+  expect l_shaped_folder().place_captions([good, unknown]) fails BadRequest.unknown_range(1)
+  expect l_shaped_folder().place_captions([ask(-1, [])]) fails BadRequest.unknown_range(0)
+  expect l_shaped_folder().place_captions([good, ask(2, []), unknown]) fails BadRequest.no_sizes(1)
+  expect l_shaped_folder()
     .place_captions([ask(0, [(1, Int.min_value()), (0, 0)])]) fails BadRequest.side_below_one(0, 0)
 }
 
 test "a negative gap fails the call, whatever is asked for" {
-  expect map_a().place_captions([], gap: -1) fails BadGap { gap: -1 }
-  expect map_a().place_captions([ask(3, [])], gap: -1) fails BadGap { gap: -1 }
+  expect l_shaped_folder().place_captions([], gap: -1) fails BadGap { gap: -1 }
+  expect l_shaped_folder().place_captions([ask(3, [])], gap: -1) fails BadGap { gap: -1 }
 }
 
 test "an empty list and a huge size aren't failures" {
-  expect map_a().place_captions([]).is_empty()
-  expect map_a().place_captions([ask(0, [(Int.max_value(), Int.max_value())])]) == [:too_large]
+  expect l_shaped_folder().place_captions([]).is_empty()
+  expect l_shaped_folder().place_captions([ask(0, [(Int.max_value(), Int.max_value())])])
+    == [:too_large]
 }
 
 test "a bad gap or request is put in words" {
@@ -103,40 +108,41 @@ test "a bad gap or request is put in words" {
 }
 
 test "a caption keeps its old place, though it could be nearer to the center" {
-  expect map_b().place_captions([ask(0, [(4, 2)]).was_at(0, 6, 4, 2), ask(1, [(4, 2)])])
+  expect two_halves().place_captions([ask(0, [(4, 2)]).was_at(0, 6, 4, 2), ask(1, [(4, 2)])])
     == [at(0, 6, 4, 2), at(4, 3, 4, 2)]
 }
 
 test "an old place has the first size that matches, though an earlier one would fit" {
-  expect map_b().place_captions([ask(1, [(4, 2), (2, 1), (2, 1)]).was_at(5, 0, 2, 1)])
+  expect two_halves().place_captions([ask(1, [(4, 2), (2, 1), (2, 1)]).was_at(5, 0, 2, 1)])
     == [at(5, 0, 2, 1, size: 1)]
 }
 
 test "an old place that has none of the sizes isn't kept" {
-  expect map_b().place_captions([ask(1, [(4, 2), (2, 3)]).was_at(4, 0, 3, 2)]) == [at(4, 3, 4, 2)]
+  expect two_halves().place_captions([ask(1, [(4, 2), (2, 3)]).was_at(4, 0, 3, 2)])
+    == [at(4, 3, 4, 2)]
 }
 
 test "an old place has to keep the gap from earlier captions" {
   requests = [ask(0, [(4, 2)]), ask(2, [(3, 2)]).was_at(1, 1, 3, 2)]
-  expect map_b().place_captions(requests) == [at(0, 3, 4, 2), at(1, 1, 3, 2)]
-  expect map_b().place_captions(requests, gap: 1) == [at(0, 3, 4, 2), at(0, 0, 3, 2)]
+  expect two_halves().place_captions(requests) == [at(0, 3, 4, 2), at(1, 1, 3, 2)]
+  expect two_halves().place_captions(requests, gap: 1) == [at(0, 3, 4, 2), at(0, 0, 3, 2)]
 }
 
 test "an old place holds no room before its turn" {
-  expect map_b().place_captions([ask(0, [(4, 2)]), ask(2, [(4, 1)]).was_at(0, 3, 4, 1)])
+  expect two_halves().place_captions([ask(0, [(4, 2)]), ask(2, [(4, 1)]).was_at(0, 3, 4, 1)])
     == [at(0, 3, 4, 2), at(0, 1, 4, 1)]
 }
 
 test "later requests give way to a caption that kept its old place" {
-  expect map_b().place_captions([
+  expect two_halves().place_captions([
     ask(0, [(4, 4)]).was_at(0, 0, 4, 4),
     ask(2, [(1, 1)]).was_at(2, 2, 1, 1),
     ask(0, [(4, 2)]),
   ]) == [at(0, 0, 4, 4), :crowded_out, at(0, 4, 4, 2)]
 }
 
-// Map B after a new scan. Range 0 has gained the bottom right 4 by 4 from range 1.
-fn rescanned_map_b() -> Layout {
+// The two halves after a new scan. Range 0 has gained the bottom right 4 by 4 from range 1.
+fn rescanned_halves() -> Layout {
   Layout.new(8, 8, Span { start: 0, end: 64 }, [
     Range { start: 0, end: 48 },
     Range { start: 48, end: 64 },
@@ -146,20 +152,22 @@ fn rescanned_map_b() -> Layout {
 
 test "a caption stays still when its region grows" {
   request = ask(0, [(4, 2)])
-  expect map_b().place_captions([request]) == [at(0, 3, 4, 2)]
-  expect rescanned_map_b().place_captions([request]) == [at(2, 5, 4, 2)]
-  expect rescanned_map_b().place_captions([request.was_at(0, 3, 4, 2)]) == [at(0, 3, 4, 2)]
+  expect two_halves().place_captions([request]) == [at(0, 3, 4, 2)]
+  expect rescanned_halves().place_captions([request]) == [at(2, 5, 4, 2)]
+  expect rescanned_halves().place_captions([request.was_at(0, 3, 4, 2)]) == [at(0, 3, 4, 2)]
 }
 
 test "a caption moves when its old place is no longer wholly in its region" {
-  expect rescanned_map_b().place_captions([ask(1, [(4, 2)]).was_at(4, 3, 4, 2)]) == [at(4, 1, 4, 2)]
+  expect rescanned_halves().place_captions([ask(1, [(4, 2)]).was_at(4, 3, 4, 2)])
+    == [at(4, 1, 4, 2)]
 
   // This one is inside the box around its region.
-  expect rescanned_map_b().place_captions([ask(0, [(4, 2)]).was_at(1, 3, 4, 2)]) == [at(2, 5, 4, 2)]
+  expect rescanned_halves().place_captions([ask(0, [(4, 2)]).was_at(1, 3, 4, 2)])
+    == [at(2, 5, 4, 2)]
 }
 
 test "an old place doesn't help a small range, or a size that's too large" {
-  expect map_a()
+  expect l_shaped_folder()
       .place_captions([ask(2, [(1, 1)]).was_at(3, 2, 1, 1), ask(1, [(3, 1)]).was_at(0, 0, 3, 1)])
     == [:no_region, :too_large]
 }
@@ -169,11 +177,13 @@ test "an old place is never bad input, whatever its numbers" {
   (x, y) = (each(least, -1, 0, 8, most), each(least, -1, 8, most))
   (width, height) = each((4, 2), (0, 0), (-4, -2), (least, least), (most, most))
   request = ask(0, [(most, most), (4, 2)])
-  expect map_b().place_captions([request.was_at(x, y, width, height)]) == [at(0, 3, 4, 2, size: 1)]
-  expect map_b().place_captions([request.was_at(y, x, width, height)]) == [at(0, 3, 4, 2, size: 1)]
+  expect two_halves().place_captions([request.was_at(x, y, width, height)])
+    == [at(0, 3, 4, 2, size: 1)]
+  expect two_halves().place_captions([request.was_at(y, x, width, height)])
+    == [at(0, 3, 4, 2, size: 1)]
 }
 
 test "a bad size is refused, even if the old place could be kept" {
   request = ask(0, [(4, 2), (0, 1)]).was_at(0, 6, 4, 2)
-  expect map_b().place_captions([request]) fails BadRequest.side_below_one(0, 1)
+  expect two_halves().place_captions([request]) fails BadRequest.side_below_one(0, 1)
 }
