@@ -64,6 +64,26 @@ test "the gap is kept from other ranges' captions, but not from an edge" {
     == [at(0, 3, 4, 2), at(4, 0, 4, 2), at(0, 0, 3, 2)]
 }
 
+test "a parent and its child fill up with captions, and a second call starts afresh" {
+  map = Layout.new(60, 20, Span { start: 0, end: 100 }, [
+    Range { start: 0, end: 100 },
+    Range { start: 10, end: 70, parent: 0 },
+  ])
+
+  requests = List.filled_by(400, k => ask(k % 2, [(3, 1), (1, 1)]))
+  answers = map.place_captions(requests, gap: 1)
+  expect answers[..4] == [at(28, 9, 3, 1), at(24, 9, 3, 1), at(28, 11, 3, 1), at(24, 11, 3, 1)]
+
+  sizes = answers.map(answer => if answer is :placed(caption) { some(caption.size) } else { none })
+  expect sizes.count(size => size == 0) == 146 and sizes.count(size => size == 1) == 3
+  expect answers.count(answer => answer is :crowded_out) == 251
+  expect sizes.find_where(size => size == 1) == 105 and answers[105] == at(1, 8, 1, 1, size: 1)
+  expect sizes.find_last_where(size => size is not none) == 188
+  expect answers[188] == at(7, 6, 1, 1, size: 1)
+
+  expect map.place_captions(requests, gap: 1) == answers
+}
+
 test "the largest grid takes any gap" {
   map = Layout.new(2_147_483_647, 2_147_483_647, Span { start: 0, end: 1 }, [
     Range { start: 0, end: 1 },
@@ -164,6 +184,17 @@ test "a caption moves when its old place is no longer wholly in its region" {
   // This one is inside the box around its region.
   expect rescanned_halves().place_captions([ask(0, [(4, 2)]).was_at(1, 3, 4, 2)])
     == [at(2, 5, 4, 2)]
+}
+
+test "when a window is widened, only a caption whose region has left it moves" {
+  sequence = Span { start: 0, end: 64 }
+  halves = [Range { start: 0, end: 32 }, Range { start: 32, end: 64 }]
+  (narrow, wide) = (Layout.new(8, 8, sequence, halves), Layout.new(12, 8, sequence, halves))
+  (left, right) = (ask(0, [(3, 2)]), ask(1, [(3, 2)]))
+  expect narrow.place_captions([left, right]) == [at(0, 3, 3, 2), at(4, 3, 3, 2)]
+  expect wide.place_captions([left, right]) == [at(1, 3, 3, 2), at(7, 3, 3, 2)]
+  expect wide.place_captions([left.was_at(0, 3, 3, 2), right.was_at(4, 3, 3, 2)])
+    == [at(0, 3, 3, 2), at(7, 3, 3, 2)]
 }
 
 test "an old place doesn't help a small range, or a size that's too large" {

@@ -41,6 +41,25 @@ test "so does one of any size" (power: Power, seed: u64) {
   expect Curve.new(side, side).cell_at(step) == hilbert_cell(side, step)
 }
 
+test "a small grid's path winds along its long side" {
+  expect path(3, 2).map(cell => (cell.x, cell.y))
+    == [(0, 0), (1, 0), (2, 0), (2, 1), (1, 1), (0, 1)]
+  expect path(5, 2).map(cell => (cell.x, cell.y))
+    == [(0, 0), (0, 1), (1, 1), (1, 0), (2, 0), (2, 1), (3, 1), (3, 0), (4, 0), (4, 1)]
+  expect path(2, 5) == path(5, 2).map(cell => Cell { x: cell.y, y: cell.x })
+}
+
+test "a screen's path, and that of a long grid with a tail, pass through known cells" {
+  (screen, strip) = (Curve.new(1920, 1080), Curve.new(1001, 100))
+  expect screen.cell_at(50_000) == Cell { x: 231, y: 81 }
+  expect screen.cell_at(90_200) == Cell { x: 456, y: 68 }
+  expect screen.cell_at(1920 * 1080 - 1) == Cell { x: 1919, y: 0 }
+
+  expect strip.cell_at(50_000) == Cell { x: 504, y: 92 }
+  expect strip.cell_at(90_200) == Cell { x: 902, y: 0 }
+  expect strip.cell_at(1001 * 100 - 1) == Cell { x: 902, y: 99 }
+}
+
 test "the path visits each cell once, by steps across a side" {
   for width in 1..=24 {
     for height in 1..=24 {

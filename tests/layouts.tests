@@ -20,6 +20,26 @@ test "a disk's folders get regions, and a tiny file gets a cell to stand for it"
   expect map.small_ranges == [SmallRange { range: 2, cell: Cell { x: 3, y: 2 } }]
 }
 
+test "ranges may leave gaps, whose cells have no owner" {
+  map = Layout.new(5, 2, Span { start: -50, end: 50 }, [
+    Range { start: -43, end: -12 },
+    Range { start: 20, end: 50 },
+    Range { start: 0, end: 4 },
+  ])
+
+  [first, second] = map.regions else panic("there should be two regions")
+  expect first.range == 0 and first.steps == Span { start: 1, end: 4 }
+  expect first.outline.map(point => (point.x, point.y))
+    == [(1, 0), (2, 0), (2, 2), (0, 2), (0, 1), (1, 1)]
+  expect first.label == Rect { x: 0, y: 1, width: 2, height: 1 }
+  expect second.range == 1 and second.steps == Span { start: 7, end: 10 }
+  expect map.small_ranges == [SmallRange { range: 2, cell: Cell { x: 2, y: 1 } }]
+
+  expect map.range_at(Cell { x: 2, y: 1 }) is none and map.range_at(Cell { x: 0, y: 0 }) is none
+  expect map.positions_at(Cell { x: 0, y: 0 }) == Span { start: -50, end: -43 }
+  expect map.positions_at(Cell { x: 0, y: 1 }) == Span { start: -43, end: -30 }
+}
+
 test "a tiny or empty range at its parent's edge isn't shown next door" {
   // The boundary between the two parents is near the middle of a cell.
   edge = each(46, 50, 54, 55)
@@ -62,6 +82,14 @@ test "bad input is refused" {
     Range { start: 0, end: 5 },
     Range { start: 4, end: 9 },
   ]) fails BadRange.overlap(0, 1)
+}
+
+test "the grid is blamed first, then the sequence, and then a range before an overlap" {
+  given = [Range { start: 0, end: 5 }, Range { start: 4, end: 9 }, Range { start: 7, end: 6 }]
+  empty = Span { start: 3, end: 3 }
+  expect Layout.new(0, 4, empty, given) fails BadGrid { width: 0, height: 4 }
+  expect Layout.new(4, 4, empty, given) fails BadSequence { sequence: empty }
+  expect Layout.new(4, 4, Span { start: 0, end: 9 }, given) fails BadRange.backward(2)
 }
 
 test "a bad grid or sequence is put in words" {
