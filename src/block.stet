@@ -7,10 +7,8 @@
 
 part proofs/block, proofs/compact
 
-import ./geometry { Cell, Rect, Span, share_side, times_covered }
-
-// The largest side for which a grid's cells can still be counted in an Int, with room to double.
-pub const max_side = (1 << 31) - 1
+import ./geometry { Cell, Rect, Span, share_side }
+import ./rects { is_in_largest_grid, max_side, share_cells, times_covered }
 
 // The way from the corner where the path enters a block to the corner where it leaves. It enters
 // at the top left if it heads east or south, and at the bottom right if it heads west or north.
@@ -28,13 +26,6 @@ pub data Block { rect: Rect, heading: Heading, first_step: Int }
 
 // A block's parts, in the order that the path crosses them.
 data Split { first: Block, middle: Block?, last: Block }
-
-pub fn is_in_largest_grid(rect: Rect) -> Bool {
-  1 <= rect.width <= max_side
-    and 0 <= rect.x <= max_side - rect.width
-    and 1 <= rect.height <= max_side
-    and 0 <= rect.y <= max_side - rect.height
-}
 
 fn length_of(rect: Rect, heading: Heading) -> Int {
   if heading.is_horizontal { rect.width } else { rect.height }

@@ -5,8 +5,8 @@ part proofs/captions
 import ./crowd { Crowd }
 import ./curve { Curve }
 import ./geometry { Extent, Rect }
-import ./rects { encloses, share_cells }
-import ./region { Region, are_in_order, is_in_grid, is_inside }
+import ./rects { encloses, is_in_grid, share_cells }
+import ./region { Region, are_in_order, is_inside }
 import ./room { Room }
 import ./spots { Candidates, corners_within, has_size, is_better_spot }
 
@@ -223,9 +223,9 @@ internal fn answer_requests(
 
 // The answers so far, and the cells that their captions keep from later ones.
 type Board { curve: Curve, gap: Int, answers: List<Answer>, crowd: Crowd }
-  claim @crowd.grid == Rect { x: 0, y: 0, width: @curve.width, height: @curve.height }
+  claim @crowd.grid == @curve.grid()
   claim @gap >= 0 and every spot: Rect {
-    if is_in_grid(@curve, spot) {
+    if is_in_grid(@curve.grid(), spot) {
       @crowd.taken.blocks(spot) == not is_free(spot, @answers, @gap)
     }
   }
@@ -233,8 +233,7 @@ type Board { curve: Curve, gap: Int, answers: List<Answer>, crowd: Crowd }
 fn Board.new(curve: Curve, gap: Int) -> Board {
   proved require gap >= 0
 
-  grid = Rect { x: 0, y: 0, width: curve.width, height: curve.height }
-  Board { curve, gap, answers: [], crowd: Crowd.new(grid) }
+  Board { curve, gap, answers: [], crowd: Crowd.new(curve.grid()) }
 }
 
 fn Board.answer(edit self, request: Request, regions: [Region]) -> Answer {
@@ -244,11 +243,11 @@ fn Board.answer(edit self, request: Request, regions: [Region]) -> Answer {
   claim terminates
   claim @answers == old @answers and @curve == old @curve and @gap == old @gap
   claim is_right(result, request, @answers, @gap, @curve, regions)
-  claim if result is :placed(caption) { is_in_grid(@curve, caption.rect) }
+  claim if result is :placed(caption) { is_in_grid(@curve.grid(), caption.rect) }
 
   region = find_region(regions, request.range) else return :no_region
   prove every spot: Rect {
-    if is_inside(@curve, region.steps, spot) { is_in_grid(@curve, spot) }
+    if is_inside(@curve, region.steps, spot) { is_in_grid(@curve.grid(), spot) }
   }
 
   if request.old_place is none and @centered(request.sizes[0], region.label) is some(rect) {
@@ -278,7 +277,7 @@ fn Board.answer(edit self, request: Request, regions: [Region]) -> Answer {
 // The best spot of a size in the whole grid, if it's free and inside the label. Most names have
 // that one, and finding it doesn't need the region's walls, which are most of a request's time.
 fn Board.centered(self, size: Extent, label: Rect) -> Rect? {
-  proved require size.width >= 1 and size.height >= 1 and is_in_grid(@curve, label)
+  proved require size.width >= 1 and size.height >= 1 and is_in_grid(@curve.grid(), label)
   claim never panics except ["deep recursion"]
   claim terminates
   claim if result is some(best) {
@@ -286,7 +285,7 @@ fn Board.centered(self, size: Extent, label: Rect) -> Rect? {
       and encloses(label, best)
       and not @crowd.taken.blocks(best)
       and every spot: Rect {
-        if has_size(spot, size) and is_in_grid(@curve, spot) {
+        if has_size(spot, size) and is_in_grid(@curve.grid(), spot) {
           not is_better_spot(spot, best, label)
         }
       }
@@ -298,7 +297,7 @@ fn Board.centered(self, size: Extent, label: Rect) -> Rect? {
 }
 
 fn Board.record(edit self, answer: Answer) {
-  proved require if answer is :placed(caption) { is_in_grid(@curve, caption.rect) }
+  proved require if answer is :placed(caption) { is_in_grid(@curve.grid(), caption.rect) }
   claim @answers == old @answers + [answer] and @curve == old @curve and @gap == old @gap
 
   if answer is :placed(caption) { @crowd.add(with_margin(caption.rect, @gap, @curve)) }
@@ -319,11 +318,13 @@ fn find_region(regions: [Region], range: Int) -> read Region? {
 
 // The cells of the grid that a caption keeps from later ones: its own, and those in the gap.
 fn with_margin(rect: Rect, gap: Int, curve: Curve) -> Rect {
-  proved require gap >= 0 and is_in_grid(curve, rect)
+  proved require gap >= 0 and is_in_grid(curve.grid(), rect)
   claim never panics
-  claim is_in_grid(curve, result)
+  claim is_in_grid(curve.grid(), result)
   claim every spot: Rect {
-    if is_in_grid(curve, spot) { share_cells(result, spot) == not are_apart(spot, rect, gap) }
+    if is_in_grid(curve.grid(), spot) {
+      share_cells(result, spot) == not are_apart(spot, rect, gap)
+    }
   }
 
   (left, top) = (min(gap, rect.x), min(gap, rect.y))

@@ -1,9 +1,8 @@
 // The cells that captions have taken, and what searches have learned of the room among them.
 
-import ./block { is_in_largest_grid }
 import ./geometry { Extent, Rect }
 import ./obstacles { Obstacles }
-import ./rects { encloses, has_corner, share_cells }
+import ./rects { encloses, has_corner, is_in_largest_grid, share_cells }
 import ./spots { corners_within, has_size, keeps_in_bounds }
 import ./vacancies { Search, Vacancies }
 

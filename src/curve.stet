@@ -2,8 +2,9 @@
 
 part proofs/curve
 
-import ./block { Block, Heading, can_cross, is_in_largest_grid, is_long, max_side }
-import ./geometry { Cell, Rect, Span, share_side, times_covered }
+import ./block { Block, Heading, can_cross, is_long }
+import ./geometry { Cell, Rect, Span, share_side }
+import ./rects { is_in_largest_grid, max_side, times_covered }
 
 // The path starts at the top left cell, and ends on the bottom or right border. Its steps are
 // numbered from 0. Most grids are one block, and the rest have a second one as a tail.
@@ -91,6 +92,8 @@ pub fn Curve.cell_count(self) -> Int {
 
   @width * @height
 }
+
+internal fn Curve.grid(self) -> Rect { Rect { x: 0, y: 0, width: @width, height: @height } }
 
 // Returns the cell that the path visits at a step, or none if it has no such step.
 pub fn Curve.cell_at(self, step: Int) -> Cell? {

@@ -66,22 +66,3 @@ pub fn Span.encloses(self, inner: Span) -> Bool {
 
   @start <= inner.start <= inner.end <= @end
 }
-
-pub spec fn times_covered(rects: [Rect], cell: Cell) -> Int {
-  rects.count(
-    rect => rect.x <= cell.x < rect.x + rect.width and rect.y <= cell.y < rect.y + rect.height
-  )
-}
-
-// How many times the lines between some points go clockwise around the cell (x, y). It's those that
-// pass upward on the cell's left, less those that pass downward. A polygon is filled by this rule.
-pub spec fn winding(points: [Point], x: Int, y: Int) -> Int {
-  if points.size < 2 { return 0 }
-  (from, to) = (points[points.size - 2], points[points.size - 1])
-  winding(points[..points.size - 1], x, y)
-    + if from.x == to.x and from.x <= x {
-      Int(to.y <= y < from.y) - Int(from.y <= y < to.y)
-    } else {
-      0
-    }
-}

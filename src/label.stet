@@ -2,9 +2,9 @@
 
 part proofs/label
 
-import ./block { max_side }
 import ./geometry { Rect }
 import ./mask { Mask, band_of }
+import ./rects { max_side }
 
 // A rectangle that stands on the current row's bottom line, and may still grow to the right.
 data Open { left: Int, height: Int }

@@ -7,12 +7,13 @@ import ./captions {
   is_first_fault, is_valid,
 }
 import ./curve { BadGrid, Curve }
-import ./geometry { Cell, Extent, Rect, Span, times_covered }
+import ./geometry { Cell, Extent, Rect, Span }
 import ./owners { Holding, Owners, can_precede, form_a_tree, is_owner }
 import ./ranges {
   BadRange, Range, are_nested, are_siblings_apart, check_nesting, check_siblings, is_ancestor,
   is_true_of, only_ancestors_overlap, overlap,
 }
+import ./rects { times_covered }
 import ./region { Region, are_in_order, is_drawn_right, is_inside, trace_region }
 import ./scale { Count, Scale, has_middle_of, is_measurable, shares_lie_as_their_spans_do }
 

@@ -3,8 +3,8 @@
 
 part proofs/mask
 
-import ./block { is_in_largest_grid, max_side }
 import ./geometry { Cell, Rect }
+import ./rects { is_in_largest_grid, max_side }
 
 // Column i is the cells from xs[i] up to xs[i + 1], and row i is those from ys[i] up to ys[i + 1].
 pub type Mask { pub readonly xs: List<Int>, pub readonly ys: List<Int>, filled: List<Bool> }

@@ -1,8 +1,7 @@
 // A growing set of rectangles, which can find one that's in the way without looking at the rest.
 
-import ./block { is_in_largest_grid, max_side }
 import ./geometry { Rect }
-import ./rects { encloses, enclosing, overlap, share_cells }
+import ./rects { encloses, enclosing, is_in_largest_grid, max_side, overlap, share_cells }
 
 // The rectangles are all in one grid.
 pub type Obstacles { grid: Rect, tree: Tree }

@@ -6,10 +6,11 @@ import ./curve {
   Curve, both_ends_are_on_the_border, each_cell_is_visited, each_step_crosses_a_side,
   each_step_has_its_own_cell,
 }
-import ./geometry { Cell, Point, Rect, Span, winding }
+import ./geometry { Cell, Point, Rect, Span }
 import ./label { beats, fits, largest_rect }
 import ./mask { Mask }
 import ./outline { always_turns, follows_border, is_edge, is_top_left, trace_outline }
+import ./rects { is_in_grid }
 
 // The cells of one range, which include those of its children.
 pub data Region {
@@ -50,6 +51,19 @@ spec fn is_outline(curve: Curve, steps: Span, corners: [Point]) -> Bool {
     }
 }
 
+// How many times the lines between some points go clockwise around the cell (x, y). It's those that
+// pass upward on the cell's left, less those that pass downward. A polygon is filled by this rule.
+spec fn winding(points: [Point], x: Int, y: Int) -> Int {
+  if points.size < 2 { return 0 }
+  (from, to) = (points[points.size - 2], points[points.size - 1])
+  winding(points[..points.size - 1], x, y)
+    + if from.x == to.x and from.x <= x {
+      Int(to.y <= y < from.y) - Int(from.y <= y < to.y)
+    } else {
+      0
+    }
+}
+
 spec fn is_first_cell(curve: Curve, steps: Span, x: Int, y: Int) -> Bool {
   curve.covers(steps, x, y) and every cell: Cell {
     if curve.covers(steps, cell.x, cell.y) { y < cell.y or (y == cell.y and x <= cell.x) }
@@ -84,11 +98,6 @@ pub spec fn is_inside(curve: Curve, steps: Span, rect: Rect) -> Bool {
   rect.width >= 1 and rect.height >= 1 and every x in rect.x..rect.x + rect.width {
     every y in rect.y..rect.y + rect.height { curve.covers(steps, x, y) }
   }
-}
-
-pub spec fn is_in_grid(curve: Curve, rect: Rect) -> Bool {
-  0 <= rect.x < rect.x + rect.width <= curve.width
-    and 0 <= rect.y < rect.y + rect.height <= curve.height
 }
 
 internal fn trace_region(curve: Curve, range: Int, steps: Span) -> Region {

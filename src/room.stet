@@ -2,15 +2,15 @@
 
 part proofs/room
 
-import ./block { is_in_largest_grid }
 import ./crowd { Crowd }
 import ./curve { Curve }
-import ./geometry { Cell, Extent, Rect, Span, times_covered }
+import ./geometry { Cell, Extent, Rect, Span }
 import ./obstacles { Obstacles }
 import ./rects {
-  encloses, enclosing, has_corner, intersection, overlap, pieces_around, share_cells,
+  encloses, enclosing, has_corner, intersection, is_in_grid, is_in_largest_grid, overlap,
+  pieces_around, share_cells, times_covered,
 }
-import ./region { is_in_grid, is_inside }
+import ./region { is_inside }
 import ./spots {
   Candidates, comes_first, corners_blocked_by, corners_within, has_size, is_better_spot,
   keeps_in_bounds,
@@ -38,7 +38,7 @@ internal fn Room.new(curve: Curve, steps: Span, label: Rect) -> Room {
   proved require is_inside(curve, steps, label)
   claim never panics except ["deep recursion"]
   claim terminates
-  claim result.label == label and is_in_grid(curve, result.bounds)
+  claim result.label == label and is_in_grid(curve.grid(), result.bounds)
   claim every spot: Rect { result.holds(spot) == is_inside(curve, steps, spot) }
 
   bounds = bounds_of(curve, steps, label)
@@ -57,13 +57,14 @@ fn bounds_of(curve: Curve, steps: Span, label: Rect) -> Rect {
   claim is_box_around(result, curve, steps)
 
   rects = curve.rects_of(steps)
-  prove every rect in rects { is_in_grid(curve, rect) } by {
+  prove every rect in rects { is_in_grid(curve.grid(), rect) } by {
     rects_stay_in_the_grid(curve, steps, rects, rect)
   }
 
   var bounds = label
   for i, rect in rects {
-    invariant is_in_grid(curve, bounds) and every done in rects[..i] { encloses(bounds, done) }
+    invariant is_in_grid(curve.grid(), bounds)
+      and every done in rects[..i] { encloses(bounds, done) }
 
     bounds = enclosing(bounds, rect)
   }
@@ -73,7 +74,7 @@ fn bounds_of(curve: Curve, steps: Span, label: Rect) -> Rect {
 
 // The path's other cells are those before the region's steps, and those after them.
 fn walls_within(bounds: Rect, curve: Curve, steps: Span) -> List<Rect> {
-  proved require is_in_grid(curve, bounds)
+  proved require is_in_grid(curve.grid(), bounds)
   claim never panics except ["deep recursion"]
   claim terminates
   claim every wall in result { is_in_largest_grid(wall) }
@@ -153,7 +154,7 @@ fn Room.wall_across(self, corners: Rect, size: Extent) -> Rect? {
   }
 
   claim if result is some(wall) {
-    @walls.has(wall) and overlap(corners, corners_blocked_by(wall, size))
+    @walls.has(wall) and share_cells(corners, corners_blocked_by(wall, size))
   }
 
   @walls.first_where(wall => overlap(corners, corners_blocked_by(wall, size)))
@@ -169,7 +170,7 @@ fn Room.offer_around(
 ) {
   proved require is_queue(queue.items(), self, size) and keeps_in_bounds(corners, @bounds, size)
   proved require is_in_largest_grid(obstacle) and is_in_largest_grid(corners)
-  proved require overlap(corners, corners_blocked_by(obstacle, size))
+  proved require share_cells(corners, corners_blocked_by(obstacle, size))
   claim never panics
   claim is_queue(queue.items(), self, size)
   claim spot_count(queue.items()) < spot_count((old queue).items()) + corners.width * corners.height

@@ -4,7 +4,7 @@ import ./plain { cells_of, nearest_spot, share_a_cell, spots_in }
 import ./region { trace_region }
 
 fn crowd_of(curve: Curve, rects: [Rect]) -> Crowd {
-  var crowd = Crowd.new(Rect { x: 0, y: 0, width: curve.width, height: curve.height })
+  var crowd = Crowd.new(curve.grid())
   for rect in rects { crowd.add(rect) }
   crowd
 }
@@ -53,7 +53,7 @@ test "the best spot is the one that trying every cell finds" (
   steps = any_stretch(edit rng, curve)
   label = trace_region(curve, 0, steps).label
   room = Room.new(curve, steps, label)
-  taken = List.filled_by(rng.below(8), _ => any_rect(edit rng, Rect { x: 0, y: 0, width, height }))
+  taken = List.filled_by(rng.below(8), _ => any_rect(edit rng, curve.grid()))
   var crowd = crowd_of(curve, taken)
 
   for _ in 0..8 {

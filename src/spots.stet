@@ -2,9 +2,8 @@
 
 part proofs/spots
 
-import ./block { is_in_largest_grid, max_side }
 import ./geometry { Extent, Rect }
-import ./rects { has_corner }
+import ./rects { has_corner, is_in_largest_grid, max_side }
 
 // Some spots that haven't been ruled out, as the rectangle that their top left cells fill. `spot`
 // is the best of them.

@@ -1,10 +1,11 @@
 // Where a spot of one size may still be free. A search removes the spots that it finds blocked, so
 // that no later search has to look past the same captions, whatever its region or label.
 
-import ./block { is_in_largest_grid, max_side }
 import ./geometry { Extent, Rect }
 import ./obstacles { Obstacles }
-import ./rects { encloses, enclosing, has_corner, intersection, overlap, share_cells }
+import ./rects {
+  encloses, enclosing, has_corner, intersection, is_in_largest_grid, max_side, overlap, share_cells,
+}
 import ./spots { Candidates, comes_first, corners_blocked_by, has_size, is_better_spot }
 
 // A set of spots, by their top left cells. Those are all in `bounds`.

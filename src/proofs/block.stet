@@ -29,20 +29,16 @@ spec fn is_smaller_part(inner: Rect, outer: Rect) -> Bool {
     and inner.width + inner.height < outer.width + outer.height
 }
 
-spec fn are_apart(a: Rect, b: Rect) -> Bool {
-  a.x + a.width <= b.x or b.x + b.width <= a.x or a.y + a.height <= b.y or b.y + b.height <= a.y
-}
-
 // Each of the block's cells is in exactly one part.
 spec fn Block.is_tiled_by(self, split: Split) -> Bool {
   (first, last) = (split.first.rect, split.last.rect)
   is_smaller_part(first, @rect)
     and is_smaller_part(last, @rect)
-    and are_apart(first, last)
+    and not share_cells(first, last)
     and if split.middle is some(middle) {
       is_smaller_part(middle.rect, @rect)
-        and are_apart(first, middle.rect)
-        and are_apart(middle.rect, last)
+        and not share_cells(first, middle.rect)
+        and not share_cells(middle.rect, last)
     }
     and every cell: Cell {
       if @rect.has(cell) {

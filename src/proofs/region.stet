@@ -23,5 +23,5 @@ proof fn a_stretch_has_a_rect(curve: Curve, steps: Span) {
 
 pub proof fn inside_is_in_the_grid(curve: Curve, steps: Span, rect: Rect) {
   require is_inside(curve, steps, rect)
-  claim is_in_grid(curve, rect)
+  claim is_in_grid(curve.grid(), rect)
 }

@@ -5,7 +5,7 @@
 part of room
 
 spec fn is_box_around(bounds: Rect, curve: Curve, steps: Span) -> Bool {
-  is_in_grid(curve, bounds) and every cell: Cell {
+  is_in_grid(curve.grid(), bounds) and every cell: Cell {
     if curve.covers(steps, cell.x, cell.y) { bounds.has(cell) }
   }
 }
@@ -24,7 +24,7 @@ proof fn rects_stay_in_the_grid(curve: Curve, steps: Span, rects: [Rect], rect: 
     times_covered(rects, cell) == Int(curve.covers(steps, cell.x, cell.y))
   }
 
-  claim is_in_grid(curve, rect)
+  claim is_in_grid(curve.grid(), rect)
 
   prove times_covered(rects, Cell { x: rect.x + rect.width - 1, y: rect.y + rect.height - 1 }) > 0
 }
