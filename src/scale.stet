@@ -89,10 +89,10 @@ pub fn Scale.share_of(self, span: Span) -> Span {
   Span { start: @steps_before(span.start), end: @steps_before(span.end) }
 }
 
-fn Scale.is_crowded(self) -> Bool { @sequence.size() > @step_count }
+fn Scale.positions_outnumber_steps(self) -> Bool { @sequence.size() > @step_count }
 
 fn Scale.cut_before(self, step: Int) -> Int {
-  require @is_crowded() and 0 <= step <= @step_count
+  require @positions_outnumber_steps() and 0 <= step <= @step_count
   claim never panics
   claim can_cut(@sequence, @step_count, step, result)
 
@@ -104,7 +104,7 @@ fn Scale.cut_before(self, step: Int) -> Int {
 pub spec fn Scale.is_aligned_to(self, span: Span) -> Bool {
   @sequence.encloses(span)
     and not @is_too_small(span)
-    and if @is_crowded() {
+    and if @positions_outnumber_steps() {
       @cut_before(@share_of(span).start) <= span.start
         and span.end <= @cut_before(@share_of(span).end)
     }
@@ -126,7 +126,7 @@ pub fn Scale.align_to(edit self, span: Span) {
     }
   }
 
-  if not @is_crowded() { return }
+  if not @positions_outnumber_steps() { return }
   steps = @share_of(span)
   if span.start < @cut_before(steps.start) { @moved_cuts[steps.start] = span.start }
   if span.end > @cut_before(steps.end) { @moved_cuts[steps.end] = span.end }
@@ -138,7 +138,7 @@ pub fn Scale.steps_at(self, position: Int) -> Span {
   claim never panics
   claim 0 <= result.start < result.end <= @step_count
 
-  if not @is_crowded() {
+  if not @positions_outnumber_steps() {
     return @share_of(Span { start: position, end: position + 1 })
   }
 
@@ -153,7 +153,7 @@ pub fn Scale.positions_at(self, step: Int) -> Span {
   claim never panics
   claim @sequence.start <= result.start < result.end <= @sequence.end
 
-  if @is_crowded() {
+  if @positions_outnumber_steps() {
     return Span { start: @cut_before(step), end: @cut_before(step + 1) }
   }
 

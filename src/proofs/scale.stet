@@ -6,7 +6,7 @@ pub proof fn steps_and_positions_agree(scale: Scale, step: Int, position: Int) {
   require 0 <= step < scale.step_count and scale.sequence.has(position)
   claim scale.steps_at(position).has(step) == scale.positions_at(step).has(position)
 
-  if scale.is_crowded() {
+  if scale.positions_outnumber_steps() {
     cut_is_in_order(scale, step, position)
 
     // The same goes for the cut after the step.
@@ -25,7 +25,9 @@ proof fn middle_is_in_order(length: Count, step_count: Count, step: Int, offset:
 }
 
 proof fn cut_is_in_order(scale: Scale, step: Int, position: Int) {
-  require scale.is_crowded() and 0 <= step <= scale.step_count and scale.sequence.has(position)
+  require scale.positions_outnumber_steps()
+    and 0 <= step <= scale.step_count
+    and scale.sequence.has(position)
   claim (position < scale.cut_before(step)) == (scale.steps_at(position).start < step)
 }
 
@@ -50,7 +52,7 @@ pub proof fn aligned_spans_keep_their_positions(scale: Scale, span: Span, positi
   require scale.is_aligned_to(span) and span.has(position)
   claim scale.share_of(span).encloses(scale.steps_at(position))
 
-  if scale.is_crowded() {
+  if scale.positions_outnumber_steps() {
     cut_is_in_order(scale, scale.share_of(span).start, position)
 
     // The same goes for the cut at the span's end.
@@ -66,7 +68,7 @@ pub proof fn steps_and_positions_keep_one_order(scale: Scale, step: Int, positio
   claim (step < scale.steps_at(position).end) == (scale.positions_at(step).start <= position)
 
   // A step's positions lie between its own boundary and the next one.
-  if scale.is_crowded() {
+  if scale.positions_outnumber_steps() {
     cut_is_in_order(scale, step, position)
     cut_is_in_order(scale, step + 1, position)
   } else {
