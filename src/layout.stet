@@ -157,7 +157,7 @@ pub fn Layout.cell_of(self, position: Int) -> Cell? {
 
   // This is claimed here, and not in a lemma, so that an importer's proofs can use it.
   claim if result is some(cell) { @positions_at(cell) is some(shown) and shown.has(position) } by {
-    scale.steps_and_positions_agree(@scale, @scale.steps_at(position).start, position)
+    scale.steps_and_positions_keep_one_order(@scale, @scale.steps_at(position).start, position)
   }
 
   if @scale.sequence.has(position) { first_cell_of(@curve, @scale, position) } else { none }

@@ -145,11 +145,7 @@ pub proof fn regions_nest(
   if Layout.new(width, height, sequence, ranges) returns map
       and map.regions.has(a)
       and map.regions.has(b) {
-    (first, second) = (ranges[a.range].span(), ranges[b.range].span())
-    scale.later_spans_get_later_steps(map.scale, first, second)
-    if first.encloses(second) {
-      scale.nested_spans_get_nested_steps(map.scale, first, second)
-    }
+    shares_lie_as_their_spans_do(map.scale, ranges[a.range].span(), ranges[b.range].span())
   }
 }
 
@@ -212,7 +208,7 @@ pub proof fn a_position_is_shown_in_its_regions(
       and ranges[region.range].span().has(position)
       and map.curve.step_at(cell) is some(step) {
     scale.aligned_spans_keep_their_positions(map.scale, ranges[region.range].span(), position)
-    scale.steps_and_positions_agree(map.scale, step, position)
+    scale.steps_and_positions_keep_one_order(map.scale, step, position)
   }
 }
 
@@ -226,7 +222,7 @@ pub proof fn a_position_maps_to_its_first_cell(map: Layout, position: Int, cell:
   }
 
   if map.scale.sequence.has(position) and map.curve.step_at(cell) is some(step) {
-    scale.steps_and_positions_agree(map.scale, step, position)
+    scale.steps_and_positions_keep_one_order(map.scale, step, position)
   }
 }
 

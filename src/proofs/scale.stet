@@ -2,14 +2,16 @@
 
 part of scale
 
-pub proof fn steps_and_positions_agree(scale: Scale, step: Int, position: Int) {
+// It follows that a step shows a position just if it's one of that position's steps, and that later
+// positions never get earlier steps.
+pub proof fn steps_and_positions_keep_one_order(scale: Scale, step: Int, position: Int) {
   require 0 <= step < scale.step_count and scale.sequence.has(position)
-  claim scale.steps_at(position).has(step) == scale.positions_at(step).has(position)
+  claim (step < scale.steps_at(position).start) == (scale.positions_at(step).end <= position)
+  claim (step < scale.steps_at(position).end) == (scale.positions_at(step).start <= position)
 
+  // A step's positions lie between its own boundary and the next one.
   if scale.positions_outnumber_steps() {
     cut_is_in_order(scale, step, position)
-
-    // The same goes for the cut after the step.
     cut_is_in_order(scale, step + 1, position)
   } else {
     offset = position - scale.sequence.start
@@ -31,20 +33,12 @@ proof fn cut_is_in_order(scale: Scale, step: Int, position: Int) {
   claim (position < scale.cut_before(step)) == (scale.steps_at(position).start < step)
 }
 
-pub proof fn positions_keep_their_order(scale: Scale, early: Int, late: Int) {
-  require scale.sequence.start <= early <= late < scale.sequence.end
-  claim scale.steps_at(early).start <= scale.steps_at(late).start
-}
-
-pub proof fn nested_spans_get_nested_steps(scale: Scale, outer: Span, inner: Span) {
-  require scale.sequence.encloses(outer) and outer.encloses(inner)
-  claim scale.share_of(outer).encloses(scale.share_of(inner))
-}
-
-pub proof fn later_spans_get_later_steps(scale: Scale, early: Span, late: Span) {
-  require scale.sequence.encloses(early) and scale.sequence.encloses(late)
-  claim if early.end <= late.start { scale.share_of(early).end <= scale.share_of(late).start }
-  claim if early.end == late.start { scale.share_of(early).end == scale.share_of(late).start }
+pub proof fn shares_lie_as_their_spans_do(scale: Scale, a: Span, b: Span) {
+  require scale.sequence.encloses(a) and scale.sequence.encloses(b)
+  claim if a.encloses(b) { scale.share_of(a).encloses(scale.share_of(b)) }
+  claim if a.end <= b.start { scale.share_of(a).end <= scale.share_of(b).start }
+  claim if a.end == b.start { scale.share_of(a).end == scale.share_of(b).start }
+  claim if b.end <= a.start { scale.share_of(b).end <= scale.share_of(a).start }
 }
 
 // An aligned span's positions are shown by its own steps alone.
@@ -58,31 +52,8 @@ pub proof fn aligned_spans_keep_their_positions(scale: Scale, span: Span, positi
     // The same goes for the cut at the span's end.
     cut_is_in_order(scale, scale.share_of(span).end, position)
   } else {
-    nested_spans_get_nested_steps(scale, span, Span { start: position, end: position + 1 })
+    shares_lie_as_their_spans_do(scale, span, Span { start: position, end: position + 1 })
   }
-}
-
-pub proof fn steps_and_positions_keep_one_order(scale: Scale, step: Int, position: Int) {
-  require 0 <= step < scale.step_count and scale.sequence.has(position)
-  claim (step < scale.steps_at(position).start) == (scale.positions_at(step).end <= position)
-  claim (step < scale.steps_at(position).end) == (scale.positions_at(step).start <= position)
-
-  // A step's positions lie between its own boundary and the next one.
-  if scale.positions_outnumber_steps() {
-    cut_is_in_order(scale, step, position)
-    cut_is_in_order(scale, step + 1, position)
-  } else {
-    offset = position - scale.sequence.start
-    middle_is_in_order(scale.sequence.size(), scale.step_count, step, offset)
-    middle_is_in_order(scale.sequence.size(), scale.step_count, step, offset + 1)
-  }
-}
-
-pub proof fn shares_lie_as_their_spans_do(scale: Scale, a: Span, b: Span) {
-  require scale.sequence.encloses(a) and scale.sequence.encloses(b)
-  claim if a.encloses(b) { scale.share_of(a).encloses(scale.share_of(b)) }
-  claim if a.end <= b.start { scale.share_of(a).end <= scale.share_of(b).start }
-  claim if b.end <= a.start { scale.share_of(b).end <= scale.share_of(a).start }
 }
 
 // Whether the middle of a step's share of the sequence is among some positions.
