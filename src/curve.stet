@@ -158,10 +158,6 @@ pub fn Curve.rects_of(self, steps: Span) -> List<Rect> {
   claim never panics except ["deep recursion"]
   claim every rect in result { is_in_largest_grid(rect) }
   claim every cell: Cell {
-    times_covered(result, cell) == Int(@step_at(cell) is some(step) and steps.has(step))
-  }
-
-  claim every cell: Cell {
     times_covered(result, cell) == Int(@covers(steps, cell.x, cell.y))
   }
 

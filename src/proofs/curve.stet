@@ -1,4 +1,5 @@
-// What's proved about a whole grid's path, in terms of the methods that callers use.
+// What's proved about a whole grid's path. Most of it is stated with `visits` and `step_of`, since
+// `cell_at` and `step_at` cite these lemmas to claim the same of themselves.
 
 part of curve
 
@@ -51,24 +52,6 @@ pub proof fn each_step_crosses_a_side(curve: Curve, step: Int) {
 
     // The corners cover the step from the body to the tail, and this covers those inside it.
     if tail.has_step(step) { block.steps_share_a_side(tail, step) }
-  }
-}
-
-// The same three rules, in terms of the methods. Those cite the lemmas above, which therefore can't
-// call them.
-pub proof fn callers_see_such_a_path(curve: Curve, step: Int, cell: Cell) {
-  claim if 0 <= step < curve.width * curve.height {
-    curve.cell_at(step) is some(here) and curve.step_at(here) == step
-  }
-
-  claim if 0 <= cell.x < curve.width and 0 <= cell.y < curve.height {
-    curve.step_at(cell) is some(at) and curve.cell_at(at) == cell
-  }
-
-  claim if 0 <= step < curve.width * curve.height - 1 {
-    curve.cell_at(step) is some(here)
-      and curve.cell_at(step + 1) is some(next)
-      and share_side(here, next)
   }
 }
 
