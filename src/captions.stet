@@ -2,13 +2,14 @@
 
 part proofs/captions
 
+import ./candidates { Candidates, is_better_spot }
 import ./crowd { Crowd }
 import ./curve { Curve }
 import ./geometry { Extent, Rect }
 import ./rects { encloses, is_in_grid, share_cells }
 import ./region { Region, are_in_order, is_inside }
 import ./room { Room }
-import ./spots { Candidates, corners_within, has_size, is_better_spot }
+import ./spots { Corners, has_size }
 
 // Asks for one caption in the region of the range with this index. Its sizes come best first.
 // `old_place` is the rectangle that the caption had last time, which it keeps if it can.
@@ -292,7 +293,7 @@ fn Board.centered(self, size: Extent, label: Rect) -> Rect? {
   }
 
   if size.width > label.width or size.height > label.height { return none }
-  spot = Candidates.new(corners_within(@crowd.grid, size), size, label).spot
+  spot = Candidates.new(Corners.within(@crowd.grid, size), size, label).spot
   if @crowd.taken.in_the_way_of(spot) is none { spot } else { none }
 }
 

@@ -2,8 +2,8 @@
 
 import ./geometry { Extent, Rect }
 import ./obstacles { Obstacles }
-import ./rects { encloses, has_corner, is_in_largest_grid, share_cells }
-import ./spots { corners_within, has_size, keeps_in_bounds }
+import ./rects { encloses, is_in_largest_grid, share_cells }
+import ./spots { Corners, Obstacle, Spot, has_size }
 import ./vacancies { Search, Vacancies }
 
 // Each size's vacancies may take a few hundred kilobytes. Past this many sizes, they're forgotten
@@ -18,7 +18,7 @@ pub type Crowd {
 }
   claim is_in_largest_grid(@grid)
   claim every size, open in @vacancies {
-    every spot: Rect {
+    every spot: Spot {
       if has_size(spot, size) and encloses(@grid, spot) and not @taken.blocks(spot) {
         open.has(spot)
       }
@@ -27,38 +27,38 @@ pub type Crowd {
 
 internal fn Crowd.new(grid: Rect) -> Crowd {
   proved require is_in_largest_grid(grid)
-  claim result.grid == grid and every spot: Rect { not result.taken.blocks(spot) }
+  claim result.grid == grid and every spot: Spot { not result.taken.blocks(spot) }
 
   Crowd { grid, taken: Obstacles.new(grid) }
 }
 
-internal fn Crowd.add(edit self, rect: Rect) {
-  proved require is_in_largest_grid(rect)
+internal fn Crowd.add(edit self, obstacle: Obstacle) {
+  proved require is_in_largest_grid(obstacle)
   claim never panics except ["deep recursion"]
   claim terminates
   claim @grid == old @grid
-  claim every spot: Rect {
-    @taken.blocks(spot) == ((old self).taken.blocks(spot) or share_cells(rect, spot))
+  claim every spot: Spot {
+    @taken.blocks(spot) == ((old self).taken.blocks(spot) or share_cells(obstacle, spot))
   }
 
-  @taken.add(rect)
+  @taken.add(obstacle)
 }
 
-// Looks for a better spot than the search has, among those whose top left cells are in `corners`.
-internal fn Crowd.improve(edit self, edit search: Search, corners: Rect) {
-  proved require search.can_try(corners) and keeps_in_bounds(corners, @grid, search.size)
+// Looks for a better spot than the search has, among some corners.
+internal fn Crowd.improve(edit self, edit search: Search, corners: Corners) {
+  proved require search.can_try(corners) and corners.keep_within(@grid, search.size)
   claim never panics except ["deep recursion"]
   claim terminates
   claim @grid == old @grid and @taken == old @taken
   claim search.follows(old search, corners, @taken)
-  claim every spot: Rect {
-    if has_size(spot, search.size) and has_corner(corners, spot) and not @taken.blocks(spot) {
+  claim every spot: Spot {
+    if has_size(spot, search.size) and corners.has(spot) and not @taken.blocks(spot) {
       search.is_past(spot)
     }
   }
 
   size = search.size
   if @vacancies.size == most_sizes_remembered and not @vacancies.has(size) { @vacancies.clear() }
-  edit open = @vacancies.get_or_insert(size, Vacancies.new(corners_within(@grid, size)))
+  edit open = @vacancies.get_or_insert(size, Vacancies.new(Corners.within(@grid, size)))
   open.improve(edit search, corners, @taken)
 }

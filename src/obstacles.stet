@@ -2,6 +2,7 @@
 
 import ./geometry { Rect }
 import ./rects { encloses, enclosing, is_in_largest_grid, max_side, overlap, share_cells }
+import ./spots { Obstacle, Spot }
 
 // The rectangles are all in one grid.
 pub type Obstacles { grid: Rect, tree: Tree }
@@ -13,12 +14,12 @@ pub type Obstacles { grid: Rect, tree: Tree }
 type Tree = empty | node(Node)
 
 // `bounds` encloses all of the rectangles in the node and under it.
-type Node { rect: Rect, bounds: Rect, low: Tree = :empty, high: Tree = :empty }
+type Node { rect: Obstacle, bounds: Rect, low: Tree = :empty, high: Tree = :empty }
 
 // Whether any of the rectangles shares a cell with a spot.
-pub spec fn Obstacles.blocks(self, spot: Rect) -> Bool { @tree.blocks(spot) }
+pub spec fn Obstacles.blocks(self, spot: Spot) -> Bool { @tree.blocks(spot) }
 
-spec fn Tree.blocks(self, spot: Rect) -> Bool {
+spec fn Tree.blocks(self, spot: Spot) -> Bool {
   self is :node(node)
     and (share_cells(node.rect, spot) or node.low.blocks(spot) or node.high.blocks(spot))
 }
@@ -29,23 +30,23 @@ spec fn Tree.is_sound(self) -> Bool {
     and is_in_largest_grid(node.bounds)
     and node.low.is_sound()
     and node.high.is_sound()
-    and every spot: Rect {
+    and every spot: Spot {
       if @blocks(spot) { share_cells(node.bounds, spot) }
     }
 }
 
 internal fn Obstacles.new(grid: Rect) -> Obstacles {
   proved require is_in_largest_grid(grid)
-  claim every spot: Rect { not result.blocks(spot) }
+  claim every spot: Spot { not result.blocks(spot) }
 
   Obstacles { grid, tree: :empty }
 }
 
-internal fn Obstacles.add(edit self, rect: Rect) {
+internal fn Obstacles.add(edit self, rect: Obstacle) {
   proved require is_in_largest_grid(rect)
   claim never panics except ["deep recursion"]
   claim terminates
-  claim every spot: Rect {
+  claim every spot: Spot {
     @blocks(spot) == ((old self).blocks(spot) or share_cells(rect, spot))
   }
 
@@ -53,13 +54,13 @@ internal fn Obstacles.add(edit self, rect: Rect) {
 }
 
 // Returns any one of the rectangles that share a cell with `spot`, or none if none does.
-internal fn Obstacles.in_the_way_of(self, spot: Rect) -> Rect? {
+internal fn Obstacles.in_the_way_of(self, spot: Spot) -> Obstacle? {
   proved require is_in_largest_grid(spot)
   claim never panics except ["deep recursion"]
   claim terminates
   claim (result is not none) == @blocks(spot)
   claim if result is some(rect) {
-    is_in_largest_grid(rect) and share_cells(rect, spot) and every other: Rect {
+    is_in_largest_grid(rect) and share_cells(rect, spot) and every other: Spot {
       if share_cells(rect, other) { @blocks(other) }
     }
   }
@@ -67,14 +68,14 @@ internal fn Obstacles.in_the_way_of(self, spot: Rect) -> Rect? {
   @tree.in_the_way_of(spot)
 }
 
-fn Tree.add(edit self, rect: Rect, part: Rect) {
+fn Tree.add(edit self, rect: Obstacle, part: Rect) {
   proved require @is_sound() and is_in_largest_grid(rect)
   proved require 0 <= part.x <= part.x + part.width <= max_side
     and 0 <= part.y <= part.y + part.height <= max_side
   claim never panics except ["deep recursion"]
   claim terminates
   claim @is_sound()
-  claim every spot: Rect {
+  claim every spot: Spot {
     @blocks(spot) == ((old self).blocks(spot) or share_cells(rect, spot))
   }
 
@@ -94,7 +95,7 @@ fn Tree.add(edit self, rect: Rect, part: Rect) {
 
 // Cuts across the side that leaves more room beside a rectangle. Long rows reach into both halves
 // of a part that's no wider than they are, so cutting it that way would have a search visit both.
-fn halves_of(part: Rect, rect: Rect) -> (Rect, Rect) {
+fn halves_of(part: Rect, rect: Obstacle) -> (Rect, Rect) {
   if part.width - rect.width >= part.height - rect.height {
     half = part.width / 2
     (Rect { ..part, width: half }, Rect { ..part, x: part.x + half, width: part.width - half })
@@ -104,13 +105,13 @@ fn halves_of(part: Rect, rect: Rect) -> (Rect, Rect) {
   }
 }
 
-fn Tree.in_the_way_of(self, spot: Rect) -> Rect? {
+fn Tree.in_the_way_of(self, spot: Spot) -> Obstacle? {
   proved require @is_sound() and is_in_largest_grid(spot)
   claim never panics except ["deep recursion"]
   claim terminates
   claim (result is not none) == @blocks(spot)
   claim if result is some(rect) {
-    is_in_largest_grid(rect) and share_cells(rect, spot) and every other: Rect {
+    is_in_largest_grid(rect) and share_cells(rect, spot) and every other: Spot {
       if share_cells(rect, other) { @blocks(other) }
     }
   }

@@ -2,32 +2,29 @@
 
 part proofs/room
 
+import ./candidates { Candidates, comes_first, is_better_spot }
 import ./crowd { Crowd }
 import ./curve { Curve }
 import ./geometry { Cell, Extent, Rect, Span }
 import ./obstacles { Obstacles }
 import ./rects {
-  encloses, enclosing, has_corner, intersection, is_in_grid, is_in_largest_grid, overlap,
-  pieces_around, share_cells, times_covered,
+  encloses, enclosing, is_in_grid, is_in_largest_grid, overlap, share_cells, times_covered,
 }
 import ./region { is_inside }
-import ./spots {
-  Candidates, comes_first, corners_blocked_by, corners_within, has_size, is_better_spot,
-  keeps_in_bounds,
-}
+import ./spots { Corners, Obstacle, Spot, has_size }
 import ./vacancies { Search }
 
 // A region, as the box around it and the walls that cover the rest of that box.
-pub type Room { pub readonly bounds: Rect, walls: List<Rect>, pub readonly label: Rect }
+pub type Room { pub readonly bounds: Rect, walls: List<Obstacle>, pub readonly label: Rect }
   claim is_in_largest_grid(@bounds) and is_in_largest_grid(@label)
   claim every wall in @walls { is_in_largest_grid(wall) }
 
 // Whether a rectangle has the size, and is wholly inside the room.
-pub spec fn Room.fits(self, spot: Rect, size: Extent) -> Bool {
+pub spec fn Room.fits(self, spot: Spot, size: Extent) -> Bool {
   has_size(spot, size) and @holds(spot)
 }
 
-pub spec fn Room.holds(self, spot: Rect) -> Bool {
+pub spec fn Room.holds(self, spot: Spot) -> Bool {
   spot.width >= 1
     and spot.height >= 1
     and encloses(@bounds, spot)
@@ -39,11 +36,11 @@ internal fn Room.new(curve: Curve, steps: Span, label: Rect) -> Room {
   claim never panics except ["deep recursion"]
   claim terminates
   claim result.label == label and is_in_grid(curve.grid(), result.bounds)
-  claim every spot: Rect { result.holds(spot) == is_inside(curve, steps, spot) }
+  claim every spot: Spot { result.holds(spot) == is_inside(curve, steps, spot) }
 
   bounds = bounds_of(curve, steps, label)
   room = Room { bounds, walls: walls_within(bounds, curve, steps), label }
-  prove every spot: Rect { room.holds(spot) == is_inside(curve, steps, spot) } by {
+  prove every spot: Spot { room.holds(spot) == is_inside(curve, steps, spot) } by {
     walls_leave_the_region(room, curve, steps, spot)
   }
 
@@ -73,7 +70,7 @@ fn bounds_of(curve: Curve, steps: Span, label: Rect) -> Rect {
 }
 
 // The path's other cells are those before the region's steps, and those after them.
-fn walls_within(bounds: Rect, curve: Curve, steps: Span) -> List<Rect> {
+fn walls_within(bounds: Rect, curve: Curve, steps: Span) -> List<Obstacle> {
   proved require is_in_grid(curve.grid(), bounds)
   claim never panics except ["deep recursion"]
   claim terminates
@@ -92,13 +89,13 @@ fn walls_within(bounds: Rect, curve: Curve, steps: Span) -> List<Rect> {
 // whole rectangle of others with it. So the time depends on how much is in the way, and not on how
 // many cells there are. Where there may be many captions to look past, it leaves them to the crowd,
 // which remembers those that earlier searches looked past.
-internal fn Room.best_spot(self, size: Extent, edit crowd: Crowd) -> Rect? {
+internal fn Room.best_spot(self, size: Extent, edit crowd: Crowd) -> Spot? {
   proved require size.width >= 1 and size.height >= 1 and encloses(crowd.grid, @bounds)
   claim never panics except ["deep recursion"]
   claim terminates
   claim crowd.grid == old crowd.grid and crowd.taken == old crowd.taken
   claim if result is some(best) { @fits(best, size) and not crowd.taken.blocks(best) }
-  claim every spot: Rect {
+  claim every spot: Spot {
     if @fits(spot, size) and not crowd.taken.blocks(spot) {
       result is some(best) and not is_better_spot(spot, best, @label)
     }
@@ -107,7 +104,7 @@ internal fn Room.best_spot(self, size: Extent, edit crowd: Crowd) -> Rect? {
   if size.width > @bounds.width or size.height > @bounds.height { return none }
 
   var queue = Heap<Candidates>(), search = Search { size, label: @label }
-  @offer(edit queue, corners_within(@bounds, size), size)
+  @offer(edit queue, Corners.within(@bounds, size), size)
   while queue.pop(comes_first) is some(next) and search.could_use(next) {
     invariant crowd.grid == old crowd.grid and crowd.taken == old crowd.taken
     invariant is_queue(queue.items(), self, size) and search.size == size and search.label == @label
@@ -115,7 +112,7 @@ internal fn Room.best_spot(self, size: Extent, edit crowd: Crowd) -> Rect? {
       best.has_its_best(size, @label) and @holds(best.spot) and not crowd.taken.blocks(best.spot)
     }
 
-    invariant every other: Rect {
+    invariant every other: Spot {
       if @fits(other, size) and not crowd.taken.blocks(other) {
         is_queued(queue.items(), other) or search.is_past(other)
       }
@@ -138,60 +135,57 @@ internal fn Room.best_spot(self, size: Extent, edit crowd: Crowd) -> Rect? {
 
 // Whether a few obstacles like this one would block all of some corners. Then it's quicker to look
 // past them again than to remember them, and that's how most of an ordinary map is searched.
-fn would_soon_fill(obstacle: Rect, corners: Rect, size: Extent) -> Bool {
-  hole = intersection(corners, corners_blocked_by(obstacle, size))
-  corners.width <= 8 * hole.width and corners.height <= 8 * hole.height
+fn would_soon_fill(obstacle: Obstacle, corners: Corners, size: Extent) -> Bool {
+  hole = corners.shared_with(Corners.blocked_by(obstacle, size))
+  corners.cells.width <= 8 * hole.cells.width and corners.cells.height <= 8 * hole.cells.height
 }
 
 // A wall that's in the way of any of the spots whose top left cells are in a rectangle.
-fn Room.wall_across(self, corners: Rect, size: Extent) -> Rect? {
-  proved require is_in_largest_grid(corners) and keeps_in_bounds(corners, @bounds, size)
+fn Room.wall_across(self, corners: Corners, size: Extent) -> Obstacle? {
+  proved require is_in_largest_grid(corners.cells) and corners.keep_within(@bounds, size)
   claim never panics
   claim if result is none {
-    every spot: Rect {
-      if has_size(spot, size) and has_corner(corners, spot) { @holds(spot) }
+    every spot: Spot {
+      if has_size(spot, size) and corners.has(spot) { @holds(spot) }
     }
   }
 
   claim if result is some(wall) {
-    @walls.has(wall) and share_cells(corners, corners_blocked_by(wall, size))
+    @walls.has(wall) and share_cells(corners.cells, Corners.blocked_by(wall, size).cells)
   }
 
-  @walls.first_where(wall => overlap(corners, corners_blocked_by(wall, size)))
+  @walls.first_where(wall => corners.meet(Corners.blocked_by(wall, size)))
 }
 
 // Queues the spots whose top left cells are in a rectangle, but for those that overlap an obstacle.
 fn Room.offer_around(
   self,
   edit queue: Heap<Candidates>,
-  corners: Rect,
-  obstacle: Rect,
+  corners: Corners,
+  obstacle: Obstacle,
   size: Extent,
 ) {
-  proved require is_queue(queue.items(), self, size) and keeps_in_bounds(corners, @bounds, size)
-  proved require is_in_largest_grid(obstacle) and is_in_largest_grid(corners)
-  proved require share_cells(corners, corners_blocked_by(obstacle, size))
+  proved require is_queue(queue.items(), self, size) and corners.keep_within(@bounds, size)
+  proved require is_in_largest_grid(obstacle) and is_in_largest_grid(corners.cells)
+  proved require share_cells(corners.cells, Corners.blocked_by(obstacle, size).cells)
   claim never panics
   claim is_queue(queue.items(), self, size)
-  claim spot_count(queue.items()) < spot_count((old queue).items()) + corners.width * corners.height
-  claim every spot: Rect {
+  claim spot_count(queue.items()) < spot_count((old queue).items()) + corners.count()
+  claim every spot: Spot {
     if is_queued((old queue).items(), spot)
-        or (has_size(spot, size)
-          and has_corner(corners, spot)
-          and not share_cells(obstacle, spot)) {
+        or (has_size(spot, size) and corners.has(spot) and not share_cells(obstacle, spot)) {
       is_queued(queue.items(), spot)
     }
   }
 
-  hole = intersection(corners, corners_blocked_by(obstacle, size))
-  pieces = pieces_around(corners, hole)
+  hole = corners.shared_with(Corners.blocked_by(obstacle, size))
+  pieces = corners.pieces_around(hole)
   for i, piece in pieces {
     invariant is_queue(queue.items(), self, size)
     invariant spot_count(queue.items())
-      == spot_count((old queue).items()) + pieces[..i].sum(done => done.width * done.height)
-    invariant every spot: Rect {
-      if is_queued((old queue).items(), spot)
-          or (any done in pieces[..i] { has_corner(done, spot) }) {
+      == spot_count((old queue).items()) + pieces[..i].sum(done => done.count())
+    invariant every spot: Spot {
+      if is_queued((old queue).items(), spot) or (any done in pieces[..i] { done.has(spot) }) {
         is_queued(queue.items(), spot)
       }
     }
@@ -201,19 +195,16 @@ fn Room.offer_around(
 }
 
 // Queues the spots whose top left cells are in a rectangle, unless it's empty.
-fn Room.offer(self, edit queue: Heap<Candidates>, corners: Rect, size: Extent) {
-  proved require is_queue(queue.items(), self, size) and keeps_in_bounds(corners, @bounds, size)
+fn Room.offer(self, edit queue: Heap<Candidates>, corners: Corners, size: Extent) {
+  proved require is_queue(queue.items(), self, size) and corners.keep_within(@bounds, size)
   claim never panics
   claim is_queue(queue.items(), self, size)
-  claim spot_count(queue.items())
-    == spot_count((old queue).items()) + corners.width * corners.height
-  claim every spot: Rect {
-    if is_queued((old queue).items(), spot) or has_corner(corners, spot) {
-      is_queued(queue.items(), spot)
-    }
+  claim spot_count(queue.items()) == spot_count((old queue).items()) + corners.count()
+  claim every spot: Spot {
+    if is_queued((old queue).items(), spot) or corners.has(spot) { is_queued(queue.items(), spot) }
   }
 
-  if corners.width > 0 and corners.height > 0 {
+  if corners.cells.width > 0 and corners.cells.height > 0 {
     queue.push(Candidates.new(corners, size, @label), comes_first)
   }
 }
@@ -223,7 +214,7 @@ internal fn Room.has_spot(self, size: Extent) -> Bool {
   proved require size.width >= 1 and size.height >= 1
   claim never panics except ["deep recursion"]
   claim terminates
-  claim result == any spot: Rect { @fits(spot, size) }
+  claim result == any spot: Spot { @fits(spot, size) }
 
   var nobody = Crowd.new(@bounds)
   @best_spot(size, edit nobody) is not none
@@ -242,13 +233,13 @@ internal fn Room.is_free_spot(self, rect: Rect, taken: Obstacles) -> Bool {
     and @obstacle_to(rect, taken) is none
 }
 
-fn Room.obstacle_to(self, spot: Rect, taken: Obstacles) -> Rect? {
+fn Room.obstacle_to(self, spot: Spot, taken: Obstacles) -> Obstacle? {
   proved require spot.width >= 1 and spot.height >= 1 and encloses(@bounds, spot)
   claim never panics except ["deep recursion"]
   claim terminates
   claim if result is none { @holds(spot) and not taken.blocks(spot) }
   claim if result is some(obstacle) {
-    is_in_largest_grid(obstacle) and share_cells(obstacle, spot) and every other: Rect {
+    is_in_largest_grid(obstacle) and share_cells(obstacle, spot) and every other: Spot {
       if share_cells(obstacle, other) { not @holds(other) or taken.blocks(other) }
     }
   }

@@ -1,110 +1,91 @@
-// Ranks spots by how near they are to the center of a label.
-
-part proofs/spots
+// The three things that a rectangle can stand for in the search for a spot. search.stet says how
+// they're used.
 
 import ./geometry { Extent, Rect }
-import ./rects { has_corner, is_in_largest_grid, max_side }
+import ./rects { encloses, intersection, is_in_largest_grid, overlap }
 
-// Some spots that haven't been ruled out, as the rectangle that their top left cells fill. `spot`
-// is the best of them.
-pub data Candidates { corners: Rect, spot: Rect, distance: i128 }
+// The cells that a caption would cover.
+pub type Spot = Rect
 
-pub spec fn has_size(spot: Rect, size: Extent) -> Bool {
+// Cells that no spot may overlap: a wall of a room, or a placed caption with the gap around it.
+pub type Obstacle = Rect
+
+// Many spots of one size, as the rectangle that their top left cells fill. The spots reach further
+// than that, so this has a type of its own, which can't be mistaken for the cells that they cover.
+pub data Corners { cells: Rect }
+
+pub spec fn has_size(spot: Spot, size: Extent) -> Bool {
   spot.width == size.width and spot.height == size.height
 }
 
-// Whether the center of `a` is nearer to the label's than that of `b` is. If they're as near, the
-// higher wins, and then the one further left.
-pub spec fn is_better_spot(a: Rect, b: Rect, label: Rect) -> Bool {
-  (from_a, from_b) = (remoteness(a, label), remoteness(b, label))
-  if from_a != from_b { from_a < from_b } else if a.y != b.y { a.y < b.y } else { a.x < b.x }
+pub spec fn Corners.has(self, spot: Spot) -> Bool {
+  @cells.x <= spot.x < @cells.x + @cells.width and @cells.y <= spot.y < @cells.y + @cells.height
 }
 
-// By Pythagoras, this is the square of twice the distance between two centers.
-spec fn remoteness(spot: Rect, label: Rect) -> Int {
-  across = (2 * spot.x + spot.width) - (2 * label.x + label.width)
-  down = (2 * spot.y + spot.height) - (2 * label.y + label.height)
-  across * across + down * down
-}
+pub spec fn Corners.count(self) -> Int { @cells.width * @cells.height }
 
-pub spec fn Candidates.has_its_best(self, size: Extent, label: Rect) -> Bool {
-  has_corner(@corners, @spot)
-    and has_size(@spot, size)
-    and @distance == remoteness(@spot, label)
-    and every other: Rect {
-      if has_corner(@corners, other) and has_size(other, size) {
-        not is_better_spot(other, @spot, label)
-      }
-    }
-}
-
-// Whether a spot is inside a box, wherever its top left cell is among the corners.
-pub spec fn keeps_in_bounds(corners: Rect, bounds: Rect, size: Extent) -> Bool {
+// Whether all of the spots are inside a box.
+pub spec fn Corners.keep_within(self, bounds: Rect, size: Extent) -> Bool {
   1 <= size.width <= bounds.width
     and 1 <= size.height <= bounds.height
-    and corners.width >= 0
-    and corners.height >= 0
-    and bounds.x <= corners.x
-    and bounds.y <= corners.y
-    and corners.x + corners.width + size.width - 1 <= bounds.x + bounds.width
-    and corners.y + corners.height + size.height - 1 <= bounds.y + bounds.height
+    and @cells.width >= 0
+    and @cells.height >= 0
+    and bounds.x <= @cells.x
+    and bounds.y <= @cells.y
+    and @cells.x + @cells.width + size.width - 1 <= bounds.x + bounds.width
+    and @cells.y + @cells.height + size.height - 1 <= bounds.y + bounds.height
 }
 
-// The top left cells of all the spots of a size that are inside a box.
-pub fn corners_within(bounds: Rect, size: Extent) -> Rect {
-  Rect { ..bounds, width: bounds.width - size.width + 1, height: bounds.height - size.height + 1 }
+// All the spots of a size that are inside a box.
+pub fn Corners.within(bounds: Rect, size: Extent) -> Corners {
+  (width, height) = (bounds.width - size.width + 1, bounds.height - size.height + 1)
+  Corners { cells: Rect { ..bounds, width, height } }
 }
 
-// The top left cells of all the spots of a size that overlap an obstacle.
-pub fn corners_blocked_by(obstacle: Rect, size: Extent) -> Rect {
-  Rect {
-    x: obstacle.x - size.width + 1,
-    y: obstacle.y - size.height + 1,
-    width: obstacle.width + size.width - 1,
-    height: obstacle.height + size.height - 1,
+// All the spots of a size that overlap an obstacle.
+pub fn Corners.blocked_by(obstacle: Obstacle, size: Extent) -> Corners {
+  Corners {
+    cells: Rect {
+      x: obstacle.x - size.width + 1,
+      y: obstacle.y - size.height + 1,
+      width: obstacle.width + size.width - 1,
+      height: obstacle.height + size.height - 1,
+    },
   }
 }
 
-internal fn Candidates.new(corners: Rect, size: Extent, label: Rect) -> Candidates {
-  proved require is_in_largest_grid(corners) and is_in_largest_grid(label)
-  proved require 1 <= size.width <= max_side - (corners.x + corners.width - 1)
-  proved require 1 <= size.height <= max_side - (corners.y + corners.height - 1)
+// Whether two sets have a spot in common.
+pub fn Corners.meet(self, other: Corners) -> Bool { overlap(@cells, other.cells) }
+
+// The spots that two sets have in common, if they meet.
+pub fn Corners.shared_with(self, other: Corners) -> Corners {
+  Corners { cells: intersection(@cells, other.cells) }
+}
+
+// Cuts what's left around a hole into four pieces. Some may be empty. The first cuts go across the
+// longer side, so that many holes don't leave long, thin strips.
+internal fn Corners.pieces_around(self, hole: Corners) -> [Corners; 4] {
+  proved require is_in_largest_grid(@cells) and is_in_largest_grid(hole.cells)
+  proved require encloses(@cells, hole.cells)
   claim never panics
-  claim result.corners == corners and result.has_its_best(size, label)
-
-  // Where a spot can't be centered exactly, rounding down settles the tie.
-  x = label.x + (label.width - size.width).floor_div(2)
-  y = label.y + (label.height - size.height).floor_div(2)
-  spot = Rect {
-    x: x.clamp(corners.x, corners.x + corners.width - 1),
-    y: y.clamp(corners.y, corners.y + corners.height - 1),
-    width: size.width,
-    height: size.height,
+  claim every piece in result {
+    piece.cells.width >= 0 and piece.cells.height >= 0 and encloses(@cells, piece.cells)
   }
 
-  prove every other: Rect {
-    if has_corner(corners, other) and has_size(other, size) {
-      not is_better_spot(other, spot, label)
+  claim result.sum(piece => piece.count()) == @count() - hole.count()
+  claim every spot: Spot {
+    if @has(spot) {
+      hole.has(spot) or any piece in result { piece.has(spot) }
     }
-  } by {
-    the_nearest_starts_are_best(corners, spot, other, label)
   }
 
-  Candidates { corners, spot, distance: squared_distance(spot, label) }
-}
-
-// The square of the distance between two centers. It's in half cells, so that it's a whole number.
-fn squared_distance(a: Rect, b: Rect) -> i128 {
-  proved require is_in_largest_grid(a) and is_in_largest_grid(b)
-  claim never panics
-  claim result == remoteness(a, b)
-
-  across = i128(2 * (a.x - b.x) + a.width - b.width)
-  down = i128(2 * (a.y - b.y) + a.height - b.height)
-  prove -(1 << 33) <= across <= 1 << 33 and -(1 << 33) <= down <= 1 << 33
-  across * across + down * down
-}
-
-pub fn comes_first(a: Candidates, b: Candidates) -> Bool {
-  (a.distance, a.spot.y, a.spot.x) < (b.distance, b.spot.y, b.spot.x)
+  (outer, inner) = (@cells, hole.cells)
+  (right, bottom) = (inner.x + inner.width, inner.y + inner.height)
+  (beside, in_line) = if outer.width >= outer.height { (outer, inner) } else { (inner, outer) }
+  [
+    Corners { cells: Rect { ..beside, x: outer.x, width: inner.x - outer.x } },
+    Corners { cells: Rect { ..beside, x: right, width: outer.x + outer.width - right } },
+    Corners { cells: Rect { ..in_line, y: outer.y, height: inner.y - outer.y } },
+    Corners { cells: Rect { ..in_line, y: bottom, height: outer.y + outer.height - bottom } },
+  ]
 }

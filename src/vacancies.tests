@@ -12,9 +12,9 @@ fn Vacancies.best_of(
   size: Extent,
   label: Rect,
   taken: Obstacles,
-) -> Rect? {
+) -> Spot? {
   var search = Search { size, label }
-  @improve(edit search, corners, taken)
+  @improve(edit search, Corners { cells: corners }, taken)
   search.best?.spot
 }
 
@@ -32,7 +32,9 @@ test "each search finds what trying every cell does, whatever earlier ones remov
   var rng = random.new(seed)
   grid = Rect { x: 0, y: 0, width: any_scale(edit rng, 100), height: any_scale(edit rng, 20) }
   size = Extent { width: any_scale(edit rng, 6), height: any_scale(edit rng, 6) }
-  var vacancies = Vacancies.new(grid), taken = Obstacles.new(grid), added = List<Rect>()
+  var vacancies = Vacancies.new(Corners { cells: grid })
+  var taken = Obstacles.new(grid)
+  var added = List<Rect>()
   for _ in 0..30 {
     corners = if rng.below(2) == 0 { grid } else { any_rect(edit rng, grid) }
     label = any_rect(edit rng, grid)
@@ -48,7 +50,7 @@ test "each search finds what trying every cell does, whatever earlier ones remov
 
 test "nothing is left of a grid that a search has found full" {
   grid = Rect { x: 0, y: 0, width: 40, height: 9 }
-  var vacancies = Vacancies.new(grid), taken = Obstacles.new(grid), count = 0
+  var vacancies = Vacancies.new(Corners { cells: grid }), taken = Obstacles.new(grid), count = 0
   while vacancies.best_of(grid, Extent { width: 1, height: 1 }, grid, taken) is some(spot) {
     taken.add(spot)
     count += 1
@@ -60,7 +62,7 @@ test "nothing is left of a grid that a search has found full" {
 test "a crowd of dots, rows or columns on the largest grid leaves a shallow tree" {
   (width, height) = each((1, 1), (1 << 20, 1), (1, 1 << 20), (1 << 20, 1 << 20))
   grid = Rect { x: 0, y: 0, width: max_side - width + 1, height: max_side - height + 1 }
-  var vacancies = Vacancies.new(grid), taken = Obstacles.new(grid)
+  var vacancies = Vacancies.new(Corners { cells: grid }), taken = Obstacles.new(grid)
   for _ in 0..1000 {
     spot = vacancies.best_of(grid, Extent { width, height }, grid, taken) else panic("no room")
     taken.add(spot)

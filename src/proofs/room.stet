@@ -10,7 +10,7 @@ spec fn is_box_around(bounds: Rect, curve: Curve, steps: Span) -> Bool {
   }
 }
 
-spec fn are_walls_of(walls: [Rect], bounds: Rect, curve: Curve, steps: Span) -> Bool {
+spec fn are_walls_of(walls: [Obstacle], bounds: Rect, curve: Curve, steps: Span) -> Bool {
   every cell: Cell {
     if bounds.has(cell) {
       curve.covers(steps, cell.x, cell.y) == every wall in walls { not wall.has(cell) }
@@ -29,7 +29,7 @@ proof fn rects_stay_in_the_grid(curve: Curve, steps: Span, rects: [Rect], rect: 
   prove times_covered(rects, Cell { x: rect.x + rect.width - 1, y: rect.y + rect.height - 1 }) > 0
 }
 
-proof fn walls_leave_the_region(room: Room, curve: Curve, steps: Span, spot: Rect) {
+proof fn walls_leave_the_region(room: Room, curve: Curve, steps: Span, spot: Spot) {
   require is_box_around(room.bounds, curve, steps)
     and are_walls_of(room.walls, room.bounds, curve, steps)
   claim room.holds(spot) == is_inside(curve, steps, spot)
@@ -56,19 +56,21 @@ proof fn walls_leave_the_region(room: Room, curve: Curve, steps: Span, spot: Rec
 
 spec fn is_queue(items: [Candidates], room: Room, size: Extent) -> Bool {
   is_heap(items, comes_first) and every item in items {
-    keeps_in_bounds(item.corners, room.bounds, size) and item.has_its_best(size, room.label)
+    item.corners.keep_within(room.bounds, size) and item.has_its_best(size, room.label)
   }
 }
 
-spec fn is_queued(items: [Candidates], spot: Rect) -> Bool {
-  any item in items { has_corner(item.corners, spot) }
+spec fn is_queued(items: [Candidates], spot: Spot) -> Bool {
+  any item in items { item.corners.has(spot) }
 }
 
 // Each pass of the search rules out at least one of these.
 spec fn spot_count(items: [Candidates]) -> Int {
-  claim if every item in items { item.corners.width >= 0 and item.corners.height >= 0 } {
+  claim if every item in items {
+    item.corners.cells.width >= 0 and item.corners.cells.height >= 0
+  } {
     result >= 0
   }
 
-  items.sum(item => item.corners.width * item.corners.height)
+  items.sum(item => item.corners.count())
 }

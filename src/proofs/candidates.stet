@@ -1,6 +1,6 @@
 // Why the best of some candidates is the one that's nearest to centered along each axis.
 
-part of spots
+part of candidates
 
 // Along one axis, a start is the nearest to centered that's in `low..=high`, and the first of
 // those.
@@ -26,19 +26,20 @@ proof fn other_starts_are_no_nearer(
 }
 
 // The two axes don't affect each other.
-proof fn the_nearest_starts_are_best(corners: Rect, spot: Rect, other: Rect, label: Rect) {
-  spec (right, bottom) = (corners.x + corners.width - 1, corners.y + corners.height - 1)
+proof fn the_nearest_starts_are_best(corners: Corners, spot: Spot, other: Spot, label: Rect) {
+  spec (right, bottom) =
+    (corners.cells.x + corners.cells.width - 1, corners.cells.y + corners.cells.height - 1)
 
-  require is_nearest_start(spot.x, corners.x, right, spot.width, 2 * label.x + label.width)
-  require is_nearest_start(spot.y, corners.y, bottom, spot.height, 2 * label.y + label.height)
-  require has_corner(corners, other) and other.width == spot.width and other.height == spot.height
+  require is_nearest_start(spot.x, corners.cells.x, right, spot.width, 2 * label.x + label.width)
+  require is_nearest_start(spot.y, corners.cells.y, bottom, spot.height, 2 * label.y + label.height)
+  require corners.has(other) and other.width == spot.width and other.height == spot.height
 
   claim not is_better_spot(other, spot, label)
 
   other_starts_are_no_nearer(
     spot.x,
     other.x,
-    corners.x,
+    corners.cells.x,
     right,
     spot.width,
     2 * label.x + label.width,
@@ -46,7 +47,7 @@ proof fn the_nearest_starts_are_best(corners: Rect, spot: Rect, other: Rect, lab
   other_starts_are_no_nearer(
     spot.y,
     other.y,
-    corners.y,
+    corners.cells.y,
     bottom,
     spot.height,
     2 * label.y + label.height,
