@@ -2,11 +2,12 @@
 
 part proofs/room
 
-import ./candidates { Candidates, comes_first, is_better_spot }
+import ./candidates { is_better_spot }
 import ./crowd { Crowd }
 import ./curve { Curve }
 import ./geometry { Cell, Extent, Rect, Span }
 import ./obstacles { Obstacles }
+import ./queue { Queue }
 import ./rects {
   encloses, enclosing, is_in_grid, is_in_largest_grid, overlap, share_cells, times_covered,
 }
@@ -103,28 +104,27 @@ internal fn Room.best_spot(self, size: Extent, edit crowd: Crowd) -> Spot? {
 
   if size.width > @bounds.width or size.height > @bounds.height { return none }
 
-  var queue = Heap<Candidates>(), search = Search { size, label: @label }
-  @offer(edit queue, Corners.within(@bounds, size), size)
-  while queue.pop(comes_first) is some(next) and search.could_use(next) {
+  var queue = Queue.new(@bounds, size, @label), search = Search { size, label: @label }
+  while queue.pop() is some(next) and search.could_use(next) {
     invariant crowd.grid == old crowd.grid and crowd.taken == old crowd.taken
-    invariant is_queue(queue.items(), self, size) and search.size == size and search.label == @label
+    invariant queue.is_for(@bounds, size, @label) and search.size == size and search.label == @label
     invariant if search.best is some(best) {
       best.has_its_best(size, @label) and @holds(best.spot) and not crowd.taken.blocks(best.spot)
     }
 
     invariant every other: Spot {
       if @fits(other, size) and not crowd.taken.blocks(other) {
-        is_queued(queue.items(), other) or search.is_past(other)
+        queue.has(other) or search.is_past(other)
       }
     }
 
-    decreases spot_count(queue.items())
+    decreases queue.spot_count()
 
     obstacle = @obstacle_to(next.spot, crowd.taken) else return next.spot
     if would_soon_fill(obstacle, next.corners, size) {
-      @offer_around(edit queue, next.corners, obstacle, size)
+      queue.add_around(next.corners, obstacle)
     } else if @wall_across(next.corners, size) is some(wall) {
-      @offer_around(edit queue, next.corners, wall, size)
+      queue.add_around(next.corners, wall)
     } else {
       crowd.improve(edit search, next.corners)
     }
@@ -157,67 +157,29 @@ fn Room.wall_across(self, corners: Corners, size: Extent) -> Obstacle? {
   @walls.first_where(wall => corners.meet(Corners.blocked_by(wall, size)))
 }
 
-// Queues the spots whose top left cells are in a rectangle, but for those that overlap an obstacle.
-fn Room.offer_around(
-  self,
-  edit queue: Heap<Candidates>,
-  corners: Corners,
-  obstacle: Obstacle,
-  size: Extent,
-) {
-  proved require is_queue(queue.items(), self, size) and corners.keep_within(@bounds, size)
-  proved require is_in_largest_grid(obstacle) and is_in_largest_grid(corners.cells)
-  proved require share_cells(corners.cells, Corners.blocked_by(obstacle, size).cells)
-  claim never panics
-  claim is_queue(queue.items(), self, size)
-  claim spot_count(queue.items()) < spot_count((old queue).items()) + corners.count()
-  claim every spot: Spot {
-    if is_queued((old queue).items(), spot)
-        or (has_size(spot, size) and corners.has(spot) and not share_cells(obstacle, spot)) {
-      is_queued(queue.items(), spot)
-    }
-  }
-
-  hole = corners.shared_with(Corners.blocked_by(obstacle, size))
-  pieces = corners.pieces_around(hole)
-  for i, piece in pieces {
-    invariant is_queue(queue.items(), self, size)
-    invariant spot_count(queue.items())
-      == spot_count((old queue).items()) + pieces[..i].sum(done => done.count())
-    invariant every spot: Spot {
-      if is_queued((old queue).items(), spot) or (any done in pieces[..i] { done.has(spot) }) {
-        is_queued(queue.items(), spot)
-      }
-    }
-
-    @offer(edit queue, piece, size)
-  }
-}
-
-// Queues the spots whose top left cells are in a rectangle, unless it's empty.
-fn Room.offer(self, edit queue: Heap<Candidates>, corners: Corners, size: Extent) {
-  proved require is_queue(queue.items(), self, size) and corners.keep_within(@bounds, size)
-  claim never panics
-  claim is_queue(queue.items(), self, size)
-  claim spot_count(queue.items()) == spot_count((old queue).items()) + corners.count()
-  claim every spot: Spot {
-    if is_queued((old queue).items(), spot) or corners.has(spot) { is_queued(queue.items(), spot) }
-  }
-
-  if corners.cells.width > 0 and corners.cells.height > 0 {
-    queue.push(Candidates.new(corners, size, @label), comes_first)
-  }
-}
-
 // Whether a size would have a spot if nothing were taken.
 internal fn Room.has_spot(self, size: Extent) -> Bool {
   proved require size.width >= 1 and size.height >= 1
-  claim never panics except ["deep recursion"]
+  claim never panics
   claim terminates
   claim result == any spot: Spot { @fits(spot, size) }
 
-  var nobody = Crowd.new(@bounds)
-  @best_spot(size, edit nobody) is not none
+  if size.width > @bounds.width or size.height > @bounds.height { return false }
+
+  var queue = Queue.new(@bounds, size, @label)
+  while queue.pop() is some(next) {
+    invariant queue.is_for(@bounds, size, @label)
+    invariant every spot: Spot {
+      if @fits(spot, size) { queue.has(spot) }
+    }
+
+    decreases queue.spot_count()
+
+    wall = @wall_in_the_way_of(next.spot) else return true
+    queue.add_around(next.corners, wall)
+  }
+
+  false
 }
 
 // Whether a rectangle is in the room and overlaps nothing that's taken. It may be anywhere, even so
@@ -244,6 +206,9 @@ fn Room.obstacle_to(self, spot: Spot, taken: Obstacles) -> Obstacle? {
     }
   }
 
-  if @walls.first_where(wall => overlap(wall, spot)) is some(wall) { return wall }
-  taken.in_the_way_of(spot)
+  @wall_in_the_way_of(spot) else taken.in_the_way_of(spot)
+}
+
+fn Room.wall_in_the_way_of(self, spot: Spot) -> Obstacle? {
+  @walls.first_where(wall => overlap(wall, spot))
 }

@@ -1,6 +1,4 @@
-// Why a room has just its region's cells, and why the search finds the best spot. Each free spot
-// stays among the queue's candidates until one as good has been found, so none can be better than
-// both that and the first one in the queue.
+// Why a room has just its region's cells.
 
 part of room
 
@@ -52,25 +50,4 @@ proof fn walls_leave_the_region(room: Room, curve: Curve, steps: Span, spot: Spo
       prove every wall in room.walls { not wall.has(Cell { x, y }) }
     }
   }
-}
-
-spec fn is_queue(items: [Candidates], room: Room, size: Extent) -> Bool {
-  is_heap(items, comes_first) and every item in items {
-    item.corners.keep_within(room.bounds, size) and item.has_its_best(size, room.label)
-  }
-}
-
-spec fn is_queued(items: [Candidates], spot: Spot) -> Bool {
-  any item in items { item.corners.has(spot) }
-}
-
-// Each pass of the search rules out at least one of these.
-spec fn spot_count(items: [Candidates]) -> Int {
-  claim if every item in items {
-    item.corners.cells.width >= 0 and item.corners.cells.height >= 0
-  } {
-    result >= 0
-  }
-
-  items.sum(item => item.corners.count())
 }
