@@ -226,9 +226,7 @@ internal fn answer_requests(
 type Board { curve: Curve, gap: Int, answers: List<Answer>, crowd: Crowd }
   claim @crowd.grid == @curve.grid()
   claim @gap >= 0 and every spot: Rect {
-    if is_in_grid(@curve.grid(), spot) {
-      @crowd.taken.blocks(spot) == not is_free(spot, @answers, @gap)
-    }
+    if is_in_grid(@curve.grid(), spot) { @crowd.blocks(spot) == not is_free(spot, @answers, @gap) }
   }
 
 fn Board.new(curve: Curve, gap: Int) -> Board {
@@ -258,14 +256,14 @@ fn Board.answer(edit self, request: Request, regions: [Region]) -> Answer {
   room = Room.new(@curve, region.steps, region.label)
   if request.old_place is some(rect)
       and request.sizes.find(Extent { width: rect.width, height: rect.height }) is some(size)
-      and room.is_free_spot(rect, @crowd.taken) {
+      and room.is_free_spot(rect, @crowd) {
     return :placed(Caption { rect, size })
   }
 
   for i, size in request.sizes {
     invariant every tried in request.sizes[..i] {
       every spot: Rect {
-        if is_spot(spot, tried, @curve, region) { @crowd.taken.blocks(spot) }
+        if is_spot(spot, tried, @curve, region) { @crowd.blocks(spot) }
       }
     }
 
@@ -284,7 +282,7 @@ fn Board.centered(self, size: Extent, label: Rect) -> Rect? {
   claim if result is some(best) {
     has_size(best, size)
       and encloses(label, best)
-      and not @crowd.taken.blocks(best)
+      and not @crowd.blocks(best)
       and every spot: Rect {
         if has_size(spot, size) and is_in_grid(@curve.grid(), spot) {
           not is_better_spot(spot, best, label)
@@ -294,7 +292,7 @@ fn Board.centered(self, size: Extent, label: Rect) -> Rect? {
 
   if size.width > label.width or size.height > label.height { return none }
   spot = Candidates.new(Corners.within(@crowd.grid, size), size, label).spot
-  if @crowd.taken.in_the_way_of(spot) is none { spot } else { none }
+  if @crowd.in_the_way_of(spot) is none { spot } else { none }
 }
 
 fn Board.record(edit self, answer: Answer) {

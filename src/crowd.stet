@@ -1,10 +1,12 @@
 // The cells that captions have taken, and what searches have learned of the room among them.
+// search.stet says how it's used.
 
 import ./geometry { Extent, Rect }
 import ./obstacles { Obstacles }
 import ./rects { encloses, is_in_largest_grid, share_cells }
+import ./search { Search }
 import ./spots { Corners, Obstacle, Spot, has_size }
-import ./vacancies { Search, Vacancies }
+import ./vacancies { Vacancies }
 
 // Each size's vacancies may take a few hundred kilobytes. Past this many sizes, they're forgotten
 // and learned again, which changes no answer.
@@ -13,7 +15,7 @@ const most_sizes_remembered = 4096
 // Cells are never given back, so a spot that was once blocked stays blocked.
 pub type Crowd {
   pub readonly grid: Rect,
-  pub readonly taken: Obstacles,
+  taken: Obstacles,
   vacancies: Map<Extent, Vacancies> = Map(),
 }
   claim is_in_largest_grid(@grid)
@@ -25,9 +27,16 @@ pub type Crowd {
     }
   }
 
+pub spec fn Crowd.blocks(self, spot: Spot) -> Bool { @taken.blocks(spot) }
+
+// Whether two crowds have the same captions, whatever each has learned.
+pub spec fn Crowd.is_same_as(self, other: Crowd) -> Bool {
+  @grid == other.grid and @taken == other.taken
+}
+
 internal fn Crowd.new(grid: Rect) -> Crowd {
   proved require is_in_largest_grid(grid)
-  claim result.grid == grid and every spot: Spot { not result.taken.blocks(spot) }
+  claim result.grid == grid and every spot: Spot { not result.blocks(spot) }
 
   Crowd { grid, taken: Obstacles.new(grid) }
 }
@@ -38,10 +47,25 @@ internal fn Crowd.add(edit self, obstacle: Obstacle) {
   claim terminates
   claim @grid == old @grid
   claim every spot: Spot {
-    @taken.blocks(spot) == ((old self).taken.blocks(spot) or share_cells(obstacle, spot))
+    @blocks(spot) == ((old self).blocks(spot) or share_cells(obstacle, spot))
   }
 
   @taken.add(obstacle)
+}
+
+// Returns any one of the obstacles that share a cell with a spot, or none if none does.
+internal fn Crowd.in_the_way_of(self, spot: Spot) -> Obstacle? {
+  proved require is_in_largest_grid(spot)
+  claim never panics except ["deep recursion"]
+  claim terminates
+  claim (result is not none) == @blocks(spot)
+  claim if result is some(obstacle) {
+    is_in_largest_grid(obstacle) and share_cells(obstacle, spot) and every other: Spot {
+      if share_cells(obstacle, other) { @blocks(other) }
+    }
+  }
+
+  @taken.in_the_way_of(spot)
 }
 
 // Looks for a better spot than the search has, among some corners.
@@ -49,10 +73,10 @@ internal fn Crowd.improve(edit self, edit search: Search, corners: Corners) {
   proved require search.can_try(corners) and corners.keep_within(@grid, search.size)
   claim never panics except ["deep recursion"]
   claim terminates
-  claim @grid == old @grid and @taken == old @taken
+  claim @is_same_as(old self)
   claim search.follows(old search, corners, @taken)
   claim every spot: Spot {
-    if has_size(spot, search.size) and corners.has(spot) and not @taken.blocks(spot) {
+    if has_size(spot, search.size) and corners.has(spot) and not @blocks(spot) {
       search.is_past(spot)
     }
   }

@@ -1,19 +1,18 @@
-// Finds the free spot in a region that's nearest to the center of its label.
+// Finds the free spot in a region that's nearest to the center of its label. search.stet says how.
 
 part proofs/room
 
-import ./candidates { is_better_spot }
+import ./candidates { Candidates, is_better_spot }
 import ./crowd { Crowd }
 import ./curve { Curve }
 import ./geometry { Cell, Extent, Rect, Span }
-import ./obstacles { Obstacles }
 import ./queue { Queue }
 import ./rects {
   encloses, enclosing, is_in_grid, is_in_largest_grid, overlap, share_cells, times_covered,
 }
 import ./region { is_inside }
+import ./search { Search }
 import ./spots { Corners, Obstacle, Spot, has_size }
-import ./vacancies { Search }
 
 // A region, as the box around it and the walls that cover the rest of that box.
 pub type Room { pub readonly bounds: Rect, walls: List<Obstacle>, pub readonly label: Rect }
@@ -84,20 +83,15 @@ fn walls_within(bounds: Rect, curve: Curve, steps: Span) -> List<Obstacle> {
   walls
 }
 
-// Returns the best spot of a size that's in the room and overlaps nothing that's taken.
-//
-// It tries the best spot that hasn't been ruled out. If something is in the way, that rules out a
-// whole rectangle of others with it. So the time depends on how much is in the way, and not on how
-// many cells there are. Where there may be many captions to look past, it leaves them to the crowd,
-// which remembers those that earlier searches looked past.
+// Returns the best spot of a size that's in the room and that the crowd doesn't block.
 internal fn Room.best_spot(self, size: Extent, edit crowd: Crowd) -> Spot? {
   proved require size.width >= 1 and size.height >= 1 and encloses(crowd.grid, @bounds)
   claim never panics except ["deep recursion"]
   claim terminates
-  claim crowd.grid == old crowd.grid and crowd.taken == old crowd.taken
-  claim if result is some(best) { @fits(best, size) and not crowd.taken.blocks(best) }
+  claim crowd.is_same_as(old crowd)
+  claim if result is some(best) { @fits(best, size) and not crowd.blocks(best) }
   claim every spot: Spot {
-    if @fits(spot, size) and not crowd.taken.blocks(spot) {
+    if @fits(spot, size) and not crowd.blocks(spot) {
       result is some(best) and not is_better_spot(spot, best, @label)
     }
   }
@@ -106,31 +100,43 @@ internal fn Room.best_spot(self, size: Extent, edit crowd: Crowd) -> Spot? {
 
   var queue = Queue.new(@bounds, size, @label), search = Search { size, label: @label }
   while queue.pop() is some(next) and search.could_use(next) {
-    invariant crowd.grid == old crowd.grid and crowd.taken == old crowd.taken
+    invariant crowd.is_same_as(old crowd)
     invariant queue.is_for(@bounds, size, @label) and search.size == size and search.label == @label
     invariant if search.best is some(best) {
-      best.has_its_best(size, @label) and @holds(best.spot) and not crowd.taken.blocks(best.spot)
+      best.has_its_best(size, @label) and @holds(best.spot) and not crowd.blocks(best.spot)
     }
 
     invariant every other: Spot {
-      if @fits(other, size) and not crowd.taken.blocks(other) {
+      if @fits(other, size) and not crowd.blocks(other) {
         queue.has(other) or search.is_past(other)
       }
     }
 
     decreases queue.spot_count()
 
-    obstacle = @obstacle_to(next.spot, crowd.taken) else return next.spot
-    if would_soon_fill(obstacle, next.corners, size) {
-      queue.add_around(next.corners, obstacle)
-    } else if @wall_across(next.corners, size) is some(wall) {
-      queue.add_around(next.corners, wall)
-    } else {
-      crowd.improve(edit search, next.corners)
+    match @move_for(next, size, crowd) {
+      :accept => {
+        search.best = next
+        break  // It was the best in the queue.
+      }
+      :look_past(obstacle) => queue.add_around(next.corners, obstacle)
+      :leave_to_crowd => crowd.improve(edit search, next.corners)
     }
   }
 
   search.best?.spot
+}
+
+// What a search does with the best candidates in its queue.
+type Move = accept | look_past(Obstacle) | leave_to_crowd
+
+// The crowd knows nothing of walls, so it's only left corners that have none.
+fn Room.move_for(self, next: Candidates, size: Extent, crowd: Crowd) -> Move {
+  proved require next.corners.keep_within(@bounds, size) and next.has_its_best(size, @label)
+
+  obstacle = @obstacle_to(next.spot, crowd) else return :accept
+  if would_soon_fill(obstacle, next.corners, size) { return :look_past(obstacle) }
+  if @wall_across(next.corners, size) is some(wall) { :look_past(wall) } else { :leave_to_crowd }
 }
 
 // Whether a few obstacles like this one would block all of some corners. Then it's quicker to look
@@ -140,7 +146,7 @@ fn would_soon_fill(obstacle: Obstacle, corners: Corners, size: Extent) -> Bool {
   corners.cells.width <= 8 * hole.cells.width and corners.cells.height <= 8 * hole.cells.height
 }
 
-// A wall that's in the way of any of the spots whose top left cells are in a rectangle.
+// A wall that's in the way of any of the spots among some corners.
 fn Room.wall_across(self, corners: Corners, size: Extent) -> Obstacle? {
   proved require is_in_largest_grid(corners.cells) and corners.keep_within(@bounds, size)
   claim never panics
@@ -182,31 +188,31 @@ internal fn Room.has_spot(self, size: Extent) -> Bool {
   false
 }
 
-// Whether a rectangle is in the room and overlaps nothing that's taken. It may be anywhere, even so
+// Whether a rectangle is in the room and the crowd doesn't block it. It may be anywhere, even so
 // far off that its edges don't fit in an Int.
-internal fn Room.is_free_spot(self, rect: Rect, taken: Obstacles) -> Bool {
+internal fn Room.is_free_spot(self, rect: Rect, crowd: Crowd) -> Bool {
   proved require rect.width >= 1 and rect.height >= 1
   claim never panics except ["deep recursion"]
   claim terminates
-  claim result == (@holds(rect) and not taken.blocks(rect))
+  claim result == (@holds(rect) and not crowd.blocks(rect))
 
   @bounds.x <= rect.x <= @bounds.x + @bounds.width - rect.width
     and @bounds.y <= rect.y <= @bounds.y + @bounds.height - rect.height
-    and @obstacle_to(rect, taken) is none
+    and @obstacle_to(rect, crowd) is none
 }
 
-fn Room.obstacle_to(self, spot: Spot, taken: Obstacles) -> Obstacle? {
+fn Room.obstacle_to(self, spot: Spot, crowd: Crowd) -> Obstacle? {
   proved require spot.width >= 1 and spot.height >= 1 and encloses(@bounds, spot)
   claim never panics except ["deep recursion"]
   claim terminates
-  claim if result is none { @holds(spot) and not taken.blocks(spot) }
+  claim if result is none { @holds(spot) and not crowd.blocks(spot) }
   claim if result is some(obstacle) {
     is_in_largest_grid(obstacle) and share_cells(obstacle, spot) and every other: Spot {
-      if share_cells(obstacle, other) { not @holds(other) or taken.blocks(other) }
+      if share_cells(obstacle, other) { not @holds(other) or crowd.blocks(other) }
     }
   }
 
-  @wall_in_the_way_of(spot) else taken.in_the_way_of(spot)
+  @wall_in_the_way_of(spot) else crowd.in_the_way_of(spot)
 }
 
 fn Room.wall_in_the_way_of(self, spot: Spot) -> Obstacle? {

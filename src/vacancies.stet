@@ -1,10 +1,11 @@
 // Where a spot of one size may still be free. A search removes the spots that it finds blocked, so
 // that no later search has to look past the same captions, whatever its region or label.
 
-import ./candidates { Candidates, comes_first, is_better_spot }
+import ./candidates { Candidates }
 import ./geometry { Extent, Rect }
 import ./obstacles { Obstacles }
 import ./rects { encloses, enclosing, is_in_largest_grid, max_side, share_cells }
+import ./search { Search }
 import ./spots { Corners, Obstacle, Spot, has_size }
 
 // A set of spots, which are all among `bounds`.
@@ -18,9 +19,6 @@ pub type Vacancies { bounds: Corners, parts: Parts }
 
 type Parts = empty | whole | pair(Vacancies, Vacancies)
 
-// A search for a free spot, and the best that it has found so far.
-pub data Search { size: Extent, label: Rect, best: Candidates? = none }
-
 pub spec fn Vacancies.has(self, spot: Spot) -> Bool {
   claim if result { @bounds.has(spot) }
 
@@ -31,42 +29,11 @@ pub spec fn Vacancies.has(self, spot: Spot) -> Bool {
   }
 }
 
-// Whether a search can be made among some corners, and what it has found is ranked by its label.
-pub spec fn Search.can_try(self, corners: Corners) -> Bool {
-  is_in_largest_grid(corners.cells)
-    and is_in_largest_grid(@label)
-    and 1 <= @size.width <= max_side - (corners.cells.x + corners.cells.width - 1)
-    and 1 <= @size.height <= max_side - (corners.cells.y + corners.cells.height - 1)
-    and if @best is some(best) { best.has_its_best(@size, @label) }
-}
-
-// Whether a search has found this spot, or a better one.
-pub spec fn Search.is_past(self, spot: Spot) -> Bool {
-  @best is some(best) and not is_better_spot(spot, best.spot, @label)
-}
-
-// Whether a search is as it was, or else has found a better spot that's free and among the corners.
-pub spec fn Search.follows(self, before: Search, corners: Corners, taken: Obstacles) -> Bool {
-  @size == before.size
-    and @label == before.label
-    and (@best == before.best
-      or (@best is some(best)
-        and best.has_its_best(@size, @label)
-        and corners.has(best.spot)
-        and not taken.blocks(best.spot)
-        and not before.is_past(best.spot)))
-}
-
 internal fn Vacancies.new(corners: Corners) -> Vacancies {
   proved require is_in_largest_grid(corners.cells)
   claim every spot: Spot { result.has(spot) == corners.has(spot) }
 
   Vacancies { bounds: corners, parts: :whole }
-}
-
-// Whether the best of some candidates would beat what's been found.
-pub fn Search.could_use(self, candidates: Candidates) -> Bool {
-  if @best is some(best) { comes_first(candidates, best) } else { true }
 }
 
 // Looks for a better spot than the search has, among some corners.
