@@ -14,6 +14,11 @@ import ./region { is_inside }
 import ./search { Search }
 import ./spots { Corners, Obstacle, Spot, has_size }
 
+// How many obstacles, across and down, a search would rather look past than leave to the crowd.
+// Fewer would have the crowd remember sizes that it needn't. With 32, bench/'s deep chains take
+// over four times as long, since each search looks past the same captions. No answer depends on it.
+const few_obstacles = 8
+
 // A region, as the box around it and the walls that cover the rest of that box.
 pub type Room { pub readonly bounds: Rect, walls: List<Obstacle>, pub readonly label: Rect }
   claim is_in_largest_grid(@bounds) and is_in_largest_grid(@label)
@@ -143,7 +148,8 @@ fn Room.move_for(self, next: Candidates, size: Extent, crowd: Crowd) -> Move {
 // past them again than to remember them, and that's how most of an ordinary map is searched.
 fn would_soon_fill(obstacle: Obstacle, corners: Corners, size: Extent) -> Bool {
   hole = corners.shared_with(Corners.blocked_by(obstacle, size))
-  corners.cells.width <= 8 * hole.cells.width and corners.cells.height <= 8 * hole.cells.height
+  corners.cells.width <= few_obstacles * hole.cells.width
+    and corners.cells.height <= few_obstacles * hole.cells.height
 }
 
 // A wall that's in the way of any of the spots among some corners.

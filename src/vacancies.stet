@@ -8,6 +8,11 @@ import ./rects { encloses, enclosing, is_in_largest_grid, max_side, share_cells 
 import ./search { Search }
 import ./spots { Corners, Obstacle, Spot, has_size }
 
+// A side that has room for more holes than this is halved, and not cut at a hole's edge. More makes
+// the tree deeper, and fewer cuts it into more pieces. bench/ is about as quick with 128, and is
+// slower with 8 or 1,024. No answer depends on it.
+const longest_run = 32
+
 // A set of spots, which are all among `bounds`.
 pub type Vacancies { bounds: Corners, parts: Parts }
   claim is_in_largest_grid(@bounds.cells)
@@ -164,7 +169,7 @@ fn cut_in_two(whole: Corners, hole: Corners) -> (Corners, Corners) {
 // small holes would make a tree as deep as the run is long, so a much longer side is halved
 // instead.
 fn where_to_cut(length: Int, hole_start: Int, hole_length: Int) -> Int {
-  if length > 32 * hole_length { return length / 2 }
+  if length > longest_run * hole_length { return length / 2 }
   hole_end = hole_start + hole_length
   if hole_start > length - hole_end { hole_start } else { hole_end }
 }
