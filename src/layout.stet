@@ -1,11 +1,10 @@
 // Puts the path, the scale and the ranges together.
 
-part proofs/layout, proofs/placing
+part proofs/layout, proofs/caption_harms
 
-import ./captions {
-  Answer, BadGap, BadRequest, Request, answer_requests, are_right, can_be_searched, check_requests,
-  is_first_fault, is_valid,
-}
+import ./board { answer_requests, can_be_searched }
+import ./caption_rules { are_right }
+import ./captions { Answer, BadGap, BadRequest, Request, check_requests, is_first_fault, is_valid }
 import ./curve { BadGrid, Curve }
 import ./geometry { Cell, Extent, Rect, Span }
 import ./owners { Holding, Owners, can_precede, form_a_tree, is_owner }

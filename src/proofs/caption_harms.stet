@@ -1,5 +1,5 @@
 // The harm that placing captions must never do. These are stated without the rules in
-// captions.stet, so that they don't share a slip with those.
+// caption_rules.stet, so that they don't share a slip with those.
 
 part of layout
 
@@ -92,7 +92,7 @@ pub proof fn a_caption_never_moves(map: Layout, requests: [Request], longer: [Re
 
   if map.place_captions(requests, gap) returns answers
       and map.place_captions(longer, gap) returns more {
-    captions.answers_agree(
+    caption_rules.answers_agree(
       answers, more, requests, longer, requests.size, gap, map.curve, map.regions,
     )
   }
@@ -127,14 +127,16 @@ pub proof fn asking_again_changes_nothing(
   gap: Int,
 ) {
   claim if map.place_captions(requests, gap) returns answers
-      and captions.is_redraw(again, requests, answers) {
+      and caption_rules.is_redraw(again, requests, answers) {
     map.place_captions(again, gap) returns redrawn and redrawn == answers
   }
 
   if map.place_captions(requests, gap) returns answers
-      and captions.is_redraw(again, requests, answers)
+      and caption_rules.is_redraw(again, requests, answers)
       and map.place_captions(again, gap) returns redrawn {
-    captions.answers_stay_right(answers, requests, again, gap, map.curve, map.regions)
-    captions.answers_agree(answers, redrawn, again, again, again.size, gap, map.curve, map.regions)
+    caption_rules.answers_stay_right(answers, requests, again, gap, map.curve, map.regions)
+    caption_rules.answers_agree(
+      answers, redrawn, again, again, again.size, gap, map.curve, map.regions,
+    )
   }
 }

@@ -1,6 +1,6 @@
 // Why the rules leave no choice: a request has just one right answer.
 
-part of captions
+part of caption_rules
 
 pub proof fn answers_agree(
   answers: [Answer],
