@@ -1,15 +1,15 @@
 // Places captions in their regions, in the order asked for, so that none collide.
 
 import ./candidates { Candidates, is_better_spot }
-import ./caption_rules { are_apart, are_right, is_free, is_right, is_spot }
+import ./caption_rules { are_apart, are_right, is_free, is_right }
 import ./captions { Answer, Caption, Request, have_cells }
 import ./crowd { Crowd }
 import ./curve { Curve }
 import ./geometry { Extent, Rect }
-import ./rects { encloses, is_in_grid, share_cells }
+import ./rects { encloses, is_in_grid, is_in_largest_grid, share_cells }
 import ./region { Region, are_in_order, is_inside }
 import ./room { Room }
-import ./spots { Corners, has_size }
+import ./spots { Corners, Obstacle, Spot, has_size }
 
 pub spec fn can_be_searched(curve: Curve, regions: [Region]) -> Bool {
   are_in_order(regions) and every region in regions { is_inside(curve, region.steps, region.label) }
@@ -28,12 +28,12 @@ internal fn answer_requests(
   claim terminates
   claim are_right(result, requests, gap, curve, regions)
 
-  var board = Board.new(curve, gap)
+  var board = Board.new(curve.grid(), gap)
   for i, request in requests {
     // An answer is judged by those before it alone, so a later one can't make it wrong.
     invariant are_right(board.answers, requests[..i], gap, curve, regions)
 
-    answer = board.answer(request, regions)
+    answer = board.answer(request, curve, regions)
     board.record(answer)
   }
 
@@ -41,84 +41,98 @@ internal fn answer_requests(
 }
 
 // The answers so far, and the cells that their captions keep from later ones.
-type Board { curve: Curve, gap: Int, answers: List<Answer>, crowd: Crowd }
-  claim @crowd.grid == @curve.grid()
-  claim @gap >= 0 and every spot: Rect {
-    if is_in_grid(@curve.grid(), spot) { @crowd.blocks(spot) == not is_free(spot, @answers, @gap) }
+type Board { gap: Int, answers: List<Answer>, crowd: Crowd }
+  claim @gap >= 0 and every spot: Spot {
+    if is_in_grid(@crowd.grid, spot) { @crowd.blocks(spot) == not is_free(spot, @answers, @gap) }
   }
 
-fn Board.new(curve: Curve, gap: Int) -> Board {
-  proved require gap >= 0
+fn Board.new(grid: Rect, gap: Int) -> Board {
+  proved require is_in_largest_grid(grid) and gap >= 0
 
-  Board { curve, gap, answers: [], crowd: Crowd.new(curve.grid()) }
+  Board { gap, answers: [], crowd: Crowd.new(grid) }
 }
 
-fn Board.answer(edit self, request: Request, regions: [Region]) -> Answer {
-  proved require can_be_searched(@curve, regions)
+fn Board.answer(edit self, request: Request, curve: Curve, regions: [Region]) -> Answer {
+  proved require @crowd.grid == curve.grid() and can_be_searched(curve, regions)
   proved require request.sizes.size >= 1 and have_cells(request.sizes)
   claim never panics except ["deep recursion"]
   claim terminates
-  claim @answers == old @answers and @curve == old @curve and @gap == old @gap
-  claim is_right(result, request, @answers, @gap, @curve, regions)
-  claim if result is :placed(caption) { is_in_grid(@curve.grid(), caption.rect) }
+  claim @answers == old @answers and @gap == old @gap and @crowd.grid == old @crowd.grid
+  claim is_right(result, request, @answers, @gap, curve, regions)
+  claim if result is :placed(caption) { is_in_grid(@crowd.grid, caption.rect) }
 
   region = find_region(regions, request.range) else return :no_region
-  prove every spot: Rect {
-    if is_inside(@curve, region.steps, spot) { is_in_grid(@curve.grid(), spot) }
+  prove every spot: Spot {
+    if is_inside(curve, region.steps, spot) { is_in_grid(curve.grid(), spot) }
   }
 
-  if request.old_place is none and @centered(request.sizes[0], region.label) is some(rect) {
-    return :placed(Caption { rect, size: 0 })
+  if request.old_place is some(place) {
+    room = Room.new(curve, region.steps, region.label)
+    return keep_old_place(place, request.sizes, room, @crowd)
+      else try_each_size(request.sizes, room, edit @crowd)
   }
 
-  room = Room.new(@curve, region.steps, region.label)
-  if request.old_place is some(rect)
-      and request.sizes.find(Extent { width: rect.width, height: rect.height }) is some(size)
-      and room.is_free_spot(rect, @crowd) {
-    return :placed(Caption { rect, size })
-  }
+  center_first_size(request.sizes, region.label, @crowd)
+    else try_each_size(request.sizes, Room.new(curve, region.steps, region.label), edit @crowd)
+}
 
-  for i, size in request.sizes {
-    invariant every tried in request.sizes[..i] {
-      every spot: Rect {
-        if is_spot(spot, tried, @curve, region) { @crowd.blocks(spot) }
+fn Board.record(edit self, answer: Answer) {
+  proved require if answer is :placed(caption) { is_in_grid(@crowd.grid, caption.rect) }
+  claim @answers == old @answers + [answer] and @gap == old @gap and @crowd.grid == old @crowd.grid
+
+  if answer is :placed(caption) { @crowd.add(with_margin(caption.rect, @gap, @crowd.grid)) }
+  @answers.push(answer)
+}
+
+// Returns none unless the place is a free spot of one of the sizes.
+fn keep_old_place(place: Rect, sizes: [Extent], room: Room, crowd: Crowd) -> Answer? {
+  proved require have_cells(sizes)
+
+  size = try sizes.find(Extent { width: place.width, height: place.height })
+  if room.is_free_spot(place, crowd) { :placed(Caption { rect: place, size }) } else { none }
+}
+
+// The best free spot of the first size that has any, or else the reason that none does.
+fn try_each_size(sizes: [Extent], room: Room, edit crowd: Crowd) -> Answer {
+  proved require have_cells(sizes) and encloses(crowd.grid, room.bounds)
+
+  for i, size in sizes {
+    invariant crowd.is_same_as(old crowd)
+    invariant every tried in sizes[..i] {
+      every spot: Spot {
+        if room.fits(spot, tried) { crowd.blocks(spot) }
       }
     }
 
-    if room.best_spot(size, edit @crowd) is some(rect) { return :placed(Caption { rect, size: i }) }
+    if room.best_spot(size, edit crowd) is some(rect) { return :placed(Caption { rect, size: i }) }
   }
 
-  if request.sizes.any(size => room.has_spot(size)) { :crowded_out } else { :too_large }
+  if sizes.any(size => room.has_spot(size)) { :crowded_out } else { :too_large }
 }
 
-// The best spot of a size in the whole grid, if it's free and inside the label. Most names have
-// that one, and finding it doesn't need the region's walls, which are most of a request's time.
-fn Board.centered(self, size: Extent, label: Rect) -> Rect? {
-  proved require size.width >= 1 and size.height >= 1 and is_in_grid(@curve.grid(), label)
+// What `try_each_size` would answer, if the first size is free at the label's center and fits
+// inside it. That's so for most names, and it saves making a room, which is most of a request's
+// time.
+fn center_first_size(sizes: [Extent], label: Rect, crowd: Crowd) -> Answer? {
+  proved require sizes.size >= 1 and have_cells(sizes) and is_in_grid(crowd.grid, label)
   claim never panics except ["deep recursion"]
   claim terminates
-  claim if result is some(best) {
-    has_size(best, size)
-      and encloses(label, best)
-      and not @crowd.blocks(best)
-      and every spot: Rect {
-        if has_size(spot, size) and is_in_grid(@curve.grid(), spot) {
-          not is_better_spot(spot, best, label)
+  claim if result is some(answer) {
+    answer is :placed(Caption { rect, size: 0 })
+      and has_size(rect, sizes[0])
+      and encloses(label, rect)
+      and not crowd.blocks(rect)
+      and every spot: Spot {
+        if has_size(spot, sizes[0]) and is_in_grid(crowd.grid, spot) {
+          not is_better_spot(spot, rect, label)
         }
       }
   }
 
+  size = sizes[0]
   if size.width > label.width or size.height > label.height { return none }
-  spot = Candidates.new(Corners.within(@crowd.grid, size), size, label).spot
-  if @crowd.in_the_way_of(spot) is none { spot } else { none }
-}
-
-fn Board.record(edit self, answer: Answer) {
-  proved require if answer is :placed(caption) { is_in_grid(@curve.grid(), caption.rect) }
-  claim @answers == old @answers + [answer] and @curve == old @curve and @gap == old @gap
-
-  if answer is :placed(caption) { @crowd.add(with_margin(caption.rect, @gap, @curve)) }
-  @answers.push(answer)
+  rect = Candidates.new(Corners.within(crowd.grid, size), size, label).spot
+  if crowd.in_the_way_of(rect) is none { :placed(Caption { rect, size: 0 }) } else { none }
 }
 
 fn find_region(regions: [Region], range: Int) -> read Region? {
@@ -134,19 +148,17 @@ fn find_region(regions: [Region], range: Int) -> read Region? {
 }
 
 // The cells of the grid that a caption keeps from later ones: its own, and those in the gap.
-fn with_margin(rect: Rect, gap: Int, curve: Curve) -> Rect {
-  proved require gap >= 0 and is_in_grid(curve.grid(), rect)
+fn with_margin(rect: Spot, gap: Int, grid: Rect) -> Obstacle {
+  proved require gap >= 0 and is_in_largest_grid(grid) and is_in_grid(grid, rect)
   claim never panics
-  claim is_in_grid(curve.grid(), result)
-  claim every spot: Rect {
-    if is_in_grid(curve.grid(), spot) {
-      share_cells(result, spot) == not are_apart(spot, rect, gap)
-    }
+  claim is_in_grid(grid, result)
+  claim every spot: Spot {
+    if is_in_grid(grid, spot) { share_cells(result, spot) == not are_apart(spot, rect, gap) }
   }
 
-  (left, top) = (min(gap, rect.x), min(gap, rect.y))
-  right = min(gap, curve.width - rect.x - rect.width)
-  bottom = min(gap, curve.height - rect.y - rect.height)
+  (left, top) = (min(gap, rect.x - grid.x), min(gap, rect.y - grid.y))
+  right = min(gap, grid.x + grid.width - rect.x - rect.width)
+  bottom = min(gap, grid.y + grid.height - rect.y - rect.height)
   Rect {
     x: rect.x - left,
     y: rect.y - top,

@@ -91,7 +91,7 @@ spec fn is_right_afresh(
     }
 }
 
-pub spec fn is_spot(rect: Rect, size: Extent, curve: Curve, region: Region) -> Bool {
+spec fn is_spot(rect: Rect, size: Extent, curve: Curve, region: Region) -> Bool {
   has_size(rect, size) and is_inside(curve, region.steps, rect)
 }
 
