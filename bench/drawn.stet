@@ -1,35 +1,19 @@
 // Draws crowded maps at random, so that the times don't depend on the shape of a few examples.
 
 import random
-import regions { Extent, Layout, Range, Rect, Request, Span }
+import regions { Extent, Layout, Rect, Request, Span }
+import ./disks { chained_disk }
 
 pub data Crowded { title: Text, map: Layout, requests: List<Request>, gap: Int }
 
 const file_count = 1 << 15
 const request_count = 30_000
 
-// Chains of nested folders, which share the files out among them, and then the files. Each folder
-// leaves `own_files` at each end to the one around it, so unless that's 0, their regions differ.
-pub fn disk(files: Int, chains: Int, depth: Int, own_files: Int = 0) -> List<Range> {
-  length = files / chains
-  folders = List.filled_by(chains * depth, i => Range {
-    start: i / depth * length + i % depth * own_files,
-    end: (i / depth + 1) * length - i % depth * own_files,
-    parent: if i % depth > 0 { i - 1 } else { none },
-  })
-
-  folders + List.filled_by(files, i => {
-    from_end = min(i % length, length - 1 - i % length)
-    level = if own_files == 0 { depth - 1 } else { min(depth - 1, from_end / own_files) }
-    Range { start: i, end: i + 1, parent: i / length * depth + level }
-  })
-}
-
 // A disk of any depth, whose folders each ask any number of times, for a few of twenty sizes. The
 // rest of the requests are for files, and they come in any order.
 pub fn crowded_map(edit rng: random.Rng) -> Crowded {
   (chains, depth) = (1 << rng.below(5), 1 << rng.below(11))
-  ranges = disk(file_count, chains, depth, own_files: rng.below(2))
+  ranges = chained_disk(file_count, chains, depth, own_files: rng.below(2))
 
   scale = 1 << rng.below(4)
   sizes = List.filled_by(20, _ => Extent {

@@ -2,8 +2,9 @@
 
 import random
 import regions { Answer, Caption, Extent, Layout, Range, Rect, Request, Span }
-import ./drawn { crowded_map, disk, stacked_places }
-import ./timer { Timer }
+import ./disks { chained_disk, folder_chains }
+import ./drawn { crowded_map, stacked_places }
+import ./timer { Timer, timed }
 
 fn screen(size: Int, ranges: [Range]) -> Layout {
   Layout.new(3840, 2160, Span { start: 0, end: size }, ranges)
@@ -23,7 +24,7 @@ fn are_placed(answers: [Answer]) -> Bool { answers.all(answer => answer is :plac
 // parents first, and each folder wants the largest letters that fit, in one of three wordings.
 fn backup(folders: Int, own_files: Int = 0) -> (Layout, List<Request>) {
   files = 100_000 - folders
-  ranges = disk(files, 1, folders, own_files)
+  ranges = chained_disk(files, 1, folders, own_files)
   names = List.filled_by(25, i => 32 - i).flat_map(f => [
     Extent { width: 6 * f, height: f },
     Extent { width: 3 * f, height: 2 * f },
@@ -101,12 +102,7 @@ fn more_marks_than_fit(edit timer: Timer) {
 }
 
 fn deep_chains(edit timer: Timer) {
-  ranges = List.filled_by(100_000, i => Range {
-    start: i / 1000,
-    end: i / 1000 + 1,
-    parent: if i % 1000 > 0 { i - 1 } else { none },
-  })
-
+  ranges = folder_chains(100, chains: 100, depth: 1000)
   requests =
     List.filled_by(ranges.size, range => Request { range, sizes: [Extent { width: 4, height: 2 }] })
   answers = timer.place("100 chains of 1,000 folders", screen(100, ranges), requests, 1) else return
@@ -139,9 +135,9 @@ fn long_rows(edit timer: Timer) {
 }
 
 fn main() -> u8 {
-  started = Clock.monotonic()
-  check(backup(10).0.regions.size == 100_000)
-  var timer = Timer.new(Clock.monotonic() - started)
+  ((map, _), yardstick) = timed(() => backup(10))
+  check(map.regions.size == 100_000)
+  var timer = Timer.new(yardstick)
   Console.print("each map has {timer.limit}")
 
   parents_first(edit timer)

@@ -1,7 +1,14 @@
-// Gives each call of `place_captions` a few seconds.
+// Times calls, and gives each call of `place_captions` in bench/ a few seconds.
 
 import regions { Answer, Layout, Request }
 import tasks { Limits }
+
+// Returns what some work gives, and how long it took.
+pub fn timed<T, E>(work: fn() -> T fails E) -> (T, Duration) fails E {
+  started = Clock.monotonic()
+  value = work()
+  (value, Clock.monotonic() - started)
+}
 
 pub type Timer { pub readonly limit: Duration, pub readonly late_count: Int = 0 }
 
@@ -18,16 +25,14 @@ pub fn Timer.place(
   requests: [Request],
   gap: Int,
 ) -> List<Answer>? {
-  started = Clock.monotonic()
-  answers = tasks.isolated(
-    Limits { cpu: :total(@limit) },
-    () => map.place_captions(requests, gap),
+  (answers, took) = timed(
+    () => tasks.isolated(Limits { cpu: :total(@limit) }, () => map.place_captions(requests, gap))
   ) catch tasks.StopReport(_) {
-    Console.print("{title}: STOPPED after {Clock.monotonic() - started}")
+    Console.print("{title}: STOPPED after {@limit} of processor time")
     @late_count += 1
     return none
   }
 
-  Console.print("{title}: {Clock.monotonic() - started}")
+  Console.print("{title}: {took}")
   answers
 }

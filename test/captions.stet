@@ -2,42 +2,11 @@
 // redraws some from their old places, before and after a new scan. It checks that the screen's stay
 // in their regions and apart, and prints how long each took.
 
-import random
-import regions { Answer, Extent, Layout, Range, Rect, Request, Span }
+import regions { Answer, Extent, Layout, Range, Rect, Request }
+import /bench/disks { tree_disk }
+import /bench/timer { timed }
 
 const range_count = 100_000
-
-// A folder with `count` ranges in all, counting itself. It shares those out among up to `fan_out`
-// children, and a range that has none is a file.
-// allow(may-not-terminate): a child's count is at most half of its parent's, or is 1.
-fn add_folder(
-  edit ranges: List<Range>,
-  edit rng: random.Rng,
-  parent: Int?,
-  count: Int,
-  fan_out: Int,
-) {
-  start = ranges.last()?.end else 0
-  folder = ranges.size
-  ranges.push(Range { start, end: start, parent })
-  if count == 1 {
-    ranges[folder].end += 1 + rng.below(1 << (30 + rng.below(4)))
-    return
-  }
-
-  children = min(fan_out, count - 1)
-  for child in 0..children {
-    add_folder(edit ranges, edit rng, folder, (count - 1 + child) / children, fan_out)
-  }
-
-  ranges[folder].end = ranges[ranges.size - 1].end
-}
-
-fn disk(width: Int, height: Int, fan_out: Int) -> (Layout, List<Range>) {
-  var ranges = List<Range>(), rng = random.new(1)
-  add_folder(edit ranges, edit rng, none, range_count, fan_out)
-  (Layout.new(width, height, ranges[0].span(), ranges), ranges)
-}
 
 // The same disk, after a file near its middle has grown by a ten-thousandth of the whole.
 fn rescanned(map: Layout, ranges: [Range]) -> Layout {
@@ -95,9 +64,7 @@ fn check_captions(map: Layout, requests: [Request], answers: [Answer], gap: Int)
 
 // Places and checks the captions, and says how long placing them took.
 fn draw(title: Str, map: Layout, requests: [Request], gap: Int) -> List<Answer> {
-  started = Clock.monotonic()
-  answers = map.place_captions(requests, gap)
-  took = Clock.monotonic() - started
+  (answers, took) = timed(() => map.place_captions(requests, gap))
   Console.print("{title}: {answers.count(answer => answer is :placed(_))} placed in {took}")
 
   if answers.size != requests.size { panic("a request wasn't answered") }
@@ -113,7 +80,8 @@ fn with_old_places(requests: [Request], answers: [Answer]) -> List<Request> {
 }
 
 fn run(width: Int, height: Int, fan_out: Int, gap: Int, redraws: Bool = false) {
-  (map, ranges) = disk(width, height, fan_out)
+  ranges = tree_disk(range_count, fan_out)
+  map = Layout.new(width, height, ranges[0].span(), ranges)
   var requests = List.filled_by(ranges.size, range => request_for(ranges, range, width / 3840))
   for order in ["parents", "children"] {
     title = "{width} by {height}, {fan_out} to a folder, gap {gap}, {order} first"

@@ -1,37 +1,11 @@
 // Lays out a million ranges, on a screen-sized grid and on the largest one, and checks what can be
 // checked without visiting every cell. It prints how long each took.
 
-import random
 import regions { Layout, Point, Range, Span }
+import /bench/disks { flat_disk, folder_chains }
+import /bench/timer { timed }
 
 data Mismatch { range: Int }
-
-// A thousand folders of a thousand files, whose sizes vary about a thousandfold.
-fn disk() -> List<Range> {
-  var ranges = List<Range>(), rng = random.new(1), used = 0
-  for _ in 0..1000 {
-    folder = ranges.size
-    ranges.push(Range { start: used, end: used })
-    for _ in 0..1000 {
-      size = rng.below(1 << (32 + rng.below(10)))
-      ranges.push(Range { start: used, end: used + size, parent: folder })
-      used += size
-    }
-
-    ranges[folder].end = used
-  }
-
-  ranges
-}
-
-// Each range is the only child of the one before.
-fn chain(depth: Int) -> List<Range> {
-  List.filled_by(depth, i => Range {
-    start: i,
-    end: 2 * depth - i,
-    parent: if i > 0 { i - 1 } else { none },
-  })
-}
 
 fn enclosed_area(outline: [Point]) -> i128 {
   var area: i128 = 0
@@ -44,9 +18,7 @@ fn enclosed_area(outline: [Point]) -> i128 {
 
 fn run(title: Str, width: Int, height: Int, ranges: [Range]) {
   end = ranges.map(range => range.end).max() else panic("there are ranges")
-  started = Clock.monotonic()
-  map = Layout.new(width, height, Span { start: 0, end }, ranges)
-  took = Clock.monotonic() - started
+  (map, took) = timed(() => Layout.new(width, height, Span { start: 0, end }, ranges))
   Console.print(
     "{title}, {width} by {height}: {map.regions.size} regions and {map.small_ranges.size} small ranges in {took}"
   )
@@ -67,9 +39,9 @@ fn run(title: Str, width: Int, height: Int, ranges: [Range]) {
 }
 
 fn main() {
-  files = disk()
+  files = flat_disk()
   run("a disk", 3841, 2160, files)
   run("a disk", (1 << 31) - 1, (1 << 31) - 2, files[..100_100])
   run("a disk", 2, (1 << 31) - 1, files[..100_100])
-  run("a chain", 1920, 1080, chain(100_000))
+  run("a chain", 1920, 1080, folder_chains(200_000, chains: 1, depth: 100_000, own_files: 1))
 }
