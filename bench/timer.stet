@@ -1,7 +1,8 @@
 // Times calls, and gives each call of `place_captions` in bench/ a few seconds.
 
-import regions { Answer, Layout, Request }
+import regions { Layout, Request }
 import tasks { Limits }
+import ./outcome { Outcome }
 
 // Returns what some work gives, and how long it took.
 pub fn timed<T, E>(work: fn() -> T fails E) -> (T, Duration) fails E {
@@ -18,13 +19,7 @@ pub fn Timer.new(yardstick: Duration) -> Timer { Timer { limit: max(5s, yardstic
 
 // Returns the answers, or none if they took too long. Only the processor's time is counted, since
 // other scripts run alongside.
-pub fn Timer.place(
-  edit self,
-  title: Str,
-  map: Layout,
-  requests: [Request],
-  gap: Int,
-) -> List<Answer>? {
+pub fn Timer.place(edit self, title: Str, map: Layout, requests: [Request], gap: Int) -> Outcome? {
   (answers, took) = timed(
     () => tasks.isolated(Limits { cpu: :total(@limit) }, () => map.place_captions(requests, gap))
   ) catch tasks.StopReport(_) {
@@ -34,5 +29,5 @@ pub fn Timer.place(
   }
 
   Console.print("{title}: {took}")
-  answers
+  Outcome { title, answers }
 }

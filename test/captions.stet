@@ -7,6 +7,7 @@ import /bench/disks { tree_disk }
 import /bench/timer { timed }
 
 const range_count = 100_000
+const screen_width = 3840
 
 // The same disk, after a file near its middle has grown by a ten-thousandth of the whole.
 fn rescanned(map: Layout, ranges: [Range]) -> Layout {
@@ -62,13 +63,18 @@ fn check_captions(map: Layout, requests: [Request], answers: [Answer], gap: Int)
   }
 }
 
-// Places and checks the captions, and says how long placing them took.
+// Places the captions, and says how long placing them took.
 fn draw(title: Str, map: Layout, requests: [Request], gap: Int) -> List<Answer> {
   (answers, took) = timed(() => map.place_captions(requests, gap))
   Console.print("{title}: {answers.count(answer => answer is :placed(_))} placed in {took}")
 
   if answers.size != requests.size { panic("a request wasn't answered") }
-  if map.curve.width == 3840 { check_captions(map, requests, answers, gap) }
+  answers
+}
+
+fn draw_and_check(title: Str, map: Layout, requests: [Request], gap: Int) -> List<Answer> {
+  answers = draw(title, map, requests, gap)
+  check_captions(map, requests, answers, gap)
   answers
 }
 
@@ -79,27 +85,41 @@ fn with_old_places(requests: [Request], answers: [Answer]) -> List<Request> {
   })
 }
 
-fn run(width: Int, height: Int, fan_out: Int, gap: Int, redraws: Bool = false) {
-  ranges = tree_disk(range_count, fan_out)
-  map = Layout.new(width, height, ranges[0].span(), ranges)
-  var requests = List.filled_by(ranges.size, range => request_for(ranges, range, width / 3840))
-  for order in ["parents", "children"] {
-    title = "{width} by {height}, {fan_out} to a folder, gap {gap}, {order} first"
-    answers = draw(title, map, requests, gap)
-    if redraws {
-      again = with_old_places(requests, answers)
-      if draw("  again", map, again, gap) != answers { panic("asking again changed an answer") }
-      _ = draw("  after a scan", rescanned(map, ranges), again, gap)
-    }
+// A request for each range, with parents first and then with children first.
+fn in_both_orders(ranges: [Range], zoom: Int) -> List<(Text, List<Request>)> {
+  requests = List.filled_by(ranges.size, range => request_for(ranges, range, zoom))
+  [("parents first", requests), ("children first", requests.reversed())]
+}
 
-    requests.reverse()
+fn run_on_a_screen(fan_out: Int, gap: Int, redraws: Bool = false) {
+  ranges = tree_disk(range_count, fan_out)
+  map = Layout.new(screen_width, 2160, ranges[0].span(), ranges)
+  for (order, requests) in in_both_orders(ranges, zoom: 1) {
+    title = "a screen, {fan_out} to a folder, gap {gap}, {order}"
+    answers = draw_and_check(title, map, requests, gap)
+    if not redraws { continue }
+
+    again = with_old_places(requests, answers)
+    redrawn = draw_and_check("  again", map, again, gap)
+    if redrawn != answers { panic("asking again changed an answer") }
+    _ = draw_and_check("  after a scan", rescanned(map, ranges), again, gap)
+  }
+}
+
+// This grid has too many cells to paint, so its captions are only counted and timed.
+fn run_on_the_largest_grid(fan_out: Int, gap: Int) {
+  side = (1 << 31) - 1
+  ranges = tree_disk(range_count, fan_out)
+  map = Layout.new(side, side - 1, ranges[0].span(), ranges)
+  for (order, requests) in in_both_orders(ranges, zoom: side / screen_width) {
+    _ = draw("the largest grid, {fan_out} to a folder, gap {gap}, {order}", map, requests, gap)
   }
 }
 
 fn main() {
-  run(3840, 2160, fan_out: 2, gap: 0)
-  run(3840, 2160, fan_out: 10, gap: 1, redraws: true)
-  run(3840, 2160, fan_out: 300, gap: 100)
-  run(3840, 2160, fan_out: range_count, gap: 0, redraws: true)
-  run((1 << 31) - 1, (1 << 31) - 2, fan_out: 10, gap: 1000)
+  run_on_a_screen(fan_out: 2, gap: 0)
+  run_on_a_screen(fan_out: 10, gap: 1, redraws: true)
+  run_on_a_screen(fan_out: 300, gap: 100)
+  run_on_a_screen(fan_out: range_count, gap: 0, redraws: true)
+  run_on_the_largest_grid(fan_out: 10, gap: 1000)
 }
