@@ -87,6 +87,8 @@ fn Board.record(edit self, answer: Answer) {
 // Returns none unless the place is a free spot of one of the sizes.
 fn keep_old_place(place: Rect, sizes: [Extent], room: Room, crowd: Crowd) -> Answer? {
   proved require have_cells(sizes)
+  claim never panics except ["deep recursion"]
+  claim terminates
 
   size = try sizes.find(Extent { width: place.width, height: place.height })
   if room.is_free_spot(place, crowd) { :placed(Caption { rect: place, size }) } else { none }
@@ -95,6 +97,8 @@ fn keep_old_place(place: Rect, sizes: [Extent], room: Room, crowd: Crowd) -> Ans
 // The best free spot of the first size that has any, or else the reason that none does.
 fn try_each_size(sizes: [Extent], room: Room, edit crowd: Crowd) -> Answer {
   proved require have_cells(sizes) and encloses(crowd.grid, room.bounds)
+  claim never panics except ["deep recursion"]
+  claim terminates
 
   for i, size in sizes {
     invariant crowd.is_same_as(old crowd)

@@ -137,7 +137,10 @@ type Move = accept | look_past(Obstacle) | leave_to_crowd
 
 // The crowd knows nothing of walls, so it's only left corners that have none.
 fn Room.move_for(self, next: Candidates, size: Extent, crowd: Crowd) -> Move {
-  proved require next.corners.keep_within(@bounds, size) and next.has_its_best(size, @label)
+  proved require next.corners.keep_within(@bounds, size)
+  proved require next.corners.has(next.spot) and has_size(next.spot, size)
+  claim never panics except ["deep recursion"]
+  claim terminates
 
   obstacle = @obstacle_to(next.spot, crowd) else return :accept
   if would_soon_fill(obstacle, next.corners, size) { return :look_past(obstacle) }
@@ -222,5 +225,8 @@ fn Room.obstacle_to(self, spot: Spot, crowd: Crowd) -> Obstacle? {
 }
 
 fn Room.wall_in_the_way_of(self, spot: Spot) -> Obstacle? {
+  proved require is_in_largest_grid(spot)
+  claim never panics
+
   @walls.first_where(wall => overlap(wall, spot))
 }

@@ -54,11 +54,12 @@ pub fn Corners.blocked_by(obstacle: Obstacle, size: Extent) -> Corners {
   }
 }
 
-// Whether two sets have a spot in common.
-pub fn Corners.meet(self, other: Corners) -> Bool { overlap(@cells, other.cells) }
+// Whether two sets have a spot in common. This and `shared_with` are inline because an importer's
+// release can only prove that their sums don't overflow where they're called.
+pub inline fn Corners.meet(self, other: Corners) -> Bool { overlap(@cells, other.cells) }
 
 // The spots that two sets have in common, if they meet.
-pub fn Corners.shared_with(self, other: Corners) -> Corners {
+pub inline fn Corners.shared_with(self, other: Corners) -> Corners {
   Corners { cells: intersection(@cells, other.cells) }
 }
 
