@@ -206,7 +206,7 @@ A library for another language can't hand this package's types on, so copy what 
 - `Curve.rects_of` gives at most three rectangles for each binary digit of the number of cells. Its recursion is some 60 calls deep at most. The only other recursions are in the tree of placed captions, which is about as deep, and in each size's tree of free spots, which stays within 120 levels in the tests.
 - The wording of a failure.
 - Cells show even runs of positions wherever no region's edge has moved them.
-- A program that imports the package can be released. test/importer.sh tries the examples above, and test/importer_claims.sh and test/importer_round_trips.sh try programs with claims of their own.
+- A program that imports the package can be released. test/readme_examples.sh tries the examples above, and test/importer_claims.sh and test/importer_round_trips.sh try programs with claims of their own.
 - How long captions take. test/speed.sh gives a few seconds each to deep disks, crowded regions and long old places, some of them drawn at random.
 
 Most of what's proved is tested too, against slow versions: cell by cell on small grids, and by rectangles on grids and sequences of any size. test/large.stet runs a million ranges, the largest grid, and ranges nested 100,000 deep, and prints how long each took. test/captions.stet does the same for 100,000 captions, and redraws them after a new scan.

@@ -3,13 +3,8 @@
 # the package's claims again, and takes less for granted than `stet prove` does here.
 set -eu
 
-package=$PWD
-work=$(mktemp -d)
-trap 'rm -rf "$work"' EXIT
+. test/new_importer.inc
 
-stet new "$work/user" tool empty
-cd "$work/user"
-stet add "$package" local/regions
 cat > src/main.stet <<'END'
 import local/regions { Cell, Curve, Extent, Layout, Range, Request, Span }
 
@@ -39,6 +34,11 @@ fn uses_the_path(curve: Curve, cell: Cell, steps: Span) -> Bool {
   step < curve.cell_count()
     and curve.cell_at(step) is not none
     and curve.rects_of(steps).all(rect => rect.width >= 1)
+}
+
+pub proof fn rects_hold_their_steps(curve: Curve, steps: Span, cell: Cell) {
+  claim curve.rects_of(steps).any(rect => rect.has(cell))
+    == (curve.step_at(cell) is some(step) and steps.has(step))
 }
 
 fn uses_the_captions(map: Layout, requests: [Request], gap: Int) -> Bool {

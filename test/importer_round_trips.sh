@@ -3,13 +3,8 @@
 # refused if one of its claims is false.
 set -eu
 
-package=$PWD
-work=$(mktemp -d)
-trap 'rm -rf "$work"' EXIT
+. test/new_importer.inc
 
-stet new "$work/user" tool empty
-cd "$work/user"
-stet add "$package" local/regions
 cat > true.txt <<'END'
 import local/regions { Cell, Curve, Layout, Span }
 

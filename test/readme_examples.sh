@@ -2,9 +2,7 @@
 # Follows README.md as a user would: adds the package to a new program, and releases each example.
 set -eu
 
-package=$PWD
-work=$(mktemp -d)
-trap 'rm -rf "$work"' EXIT
+. test/new_importer.inc
 
 # Prints README.md's nth block of code in some language.
 readme_block() {
@@ -14,9 +12,6 @@ readme_block() {
   ' "$package/README.md"
 }
 
-stet new "$work/user" tool empty
-cd "$work/user"
-stet add "$package" local/regions
 for example in 1 2; do
   readme_block stet $example > src/main.stet
   stet release
