@@ -18,7 +18,6 @@ None.
 12. Asking the same layout again, with the same requests and gap, and each placed caption's rectangle as its old place, changes no answer.
 
 ## Other rules that a user would notice
-- A child that's listed before its parent, as `du` prints them, is refused with `parent_not_earlier`.
-- If input has several faults, `Layout.new` names the grid's, then the sequence's, then a range that doesn't nest, and then siblings that overlap. Within a request, the index is named before a size, and an earlier size before a later one. A request is checked even if its range is small.
+- `Layout.new` names a range that doesn't nest before siblings that overlap. Within a request, the index is named before a size, and an earlier size before a later one. A request is checked even if its range is small.
 - The edge of the run of positions that a cell shows moves by up to about half a cell, to keep a region's positions in its own cells.
 - On 3840 by 2160, captions for 100,000 ranges of an ordinary disk take about half a second at most. The other inputs in README.md's first table of times take a few seconds at most, in any order. That includes folders nested to any depth, 30,000 requests that each list up to three of twenty sizes and may not all fit, and old places that are long rows or columns of about one length, on any grid. No time is promised for the kinds of input that README.md lists as slow.

@@ -1,8 +1,17 @@
 # regions
 
-Folds a long ordered sequence, such as a disk's contents, a recording or a block of addresses, into a rectangle of any proportions along a Hilbert-style path. You give it nested ranges and a grid's size. It gives each range a compact region with an outline and a label rectangle, maps between cells and positions, and can place captions so that none collide.
+This Stet package turns a long sequence, such as a disk's contents, a recording or a block of addresses, into a map that fits a rectangle of any proportions. It folds the sequence along a Hilbert-style path, so that what's close together in the sequence stays close together on the map.
 
-Add it to a Stet program with `stet add PATH/TO/THIS/FOLDER local/regions`, and then:
+You give it the size of a grid and a list of nested ranges, such as folders and files. It gives each range a compact region, with an outline to draw and a rectangle for its label. It also tells you what a cell shows, and can place captions so that none collide. The drawing is left to you.
+
+## Making a map
+Make a program and add the package to it:
+
+    stet new disk_map tool empty
+    cd disk_map
+    stet add PATH/TO/THIS/FOLDER local/regions
+
+Put this in src/main.stet. It lays out a disk of 1,600 bytes on a grid of 4 by 4 cells.
 
 ```stet
 import local/regions { Cell, Layout, Range, Span }
@@ -30,6 +39,9 @@ fn main() {
   }
 }
 ```
+
+Then `stet run src/main.stet` prints:
+
 ```text
 photos: 0,0 2,0 2,2 4,2 4,4 0,4, label 4 by 2
 photos/raw: 0,0 2,0 2,2 0,2, label 2 by 2
@@ -37,28 +49,38 @@ photos/notes.txt is in cell 3,2
 cell 1,1 is bytes 200 to 300, in photos/raw
 ```
 
-demo/ draws a whole disk as an SVG picture, with names for its folders, its albums and the files that have room, and is a good program to start from:
+The first two ranges get regions. The third is shorter than one cell's share of the disk, so it's a *small range*, and gets a cell to stand for it.
+
+demo/ is a larger program to start from. It draws a whole disk as an SVG picture, with names for its folders, its albums and the files that have room. Run it from this folder:
 
     stet build demo/main.stet -o tmp/demo && tmp/demo 151 90 > tmp/disk.svg
 
-## The calls
-A `Span` or a `Range` includes its start and not its end. A range is known by its index in your list, and its `parent` is the index of an earlier one. Ranges may leave gaps, and siblings may come in any order. Cell (0, 0) is at the top left, and an outline's point (x, y) is the top left corner of cell (x, y). An outline doesn't repeat its first point.
+## Using a layout
+### What you give it
+`Layout.new(width, height, sequence, ranges)` makes a layout. A `Span` or a `Range` includes its start and not its end. A range is known by its index in your list, and its `parent` is the index of an earlier one. Ranges may leave gaps or be empty, and siblings may come in any order.
 
-A small range has the cell of its middle position, which other small ranges may share. An empty range is accepted, never overlaps anything, and is small. It has the cell of the position where it starts, or of the one before if that's the end of its parent or the sequence. Inside an empty parent, it has the parent's cell.
+The input has these limits:
+- Each side of the grid has to be from 1 to 2^31 - 1 cells, or the call fails with `BadGrid`.
+- The sequence has to have from 1 to 2^63 - 1 positions, or it fails with `BadSequence`.
+- A range can't end before it starts, has to be inside the sequence and inside its parent, and has to come after that parent, which isn't the order that `du` prints. Siblings can't overlap, though an empty range never overlaps anything. Otherwise the call fails with `BadRange`.
+
+### What you get
+Cell (0, 0) is at the top left, and an outline's point (x, y) is the top left corner of cell (x, y).
+
+`regions` has a region for each range that's at least one cell's share of the sequence. They're in your order, so drawing them in turn puts children on top of their parents. A region's `outline` lists its corners clockwise, without repeating the first. Its `label` is the rectangle of greatest area inside it, and its `steps` are its stretch of the path.
+
+`small_ranges` has each of the other ranges, with the `cell` that stands for it. That's the cell of its middle position, which other small ranges may share. An empty range has the cell of the position where it starts, or of the one before if that's the end of its parent or the sequence. Inside an empty parent, it has the parent's cell.
+
+These calls look things up, and the first three return none for what's outside the grid or the sequence.
 
 | Call | What it gives |
 |-|-|
-| `Layout.new(width, height, sequence, ranges)` | The layout. It fails with `BadGrid` unless each side is from 1 to 2^31 - 1, with `BadSequence` unless the sequence's size is from 1 to 2^63 - 1, and with `BadRange` if ranges don't nest or siblings overlap. |
-| `.regions` | For each range that's at least one cell's share of the sequence: its `outline` (corners, clockwise), its `label` (the rectangle of greatest area inside it) and its `steps` on the path. They're in your order, so parents come first. |
-| `.small_ranges` | Each of the other ranges, with the `cell` that stands for it. |
-| `.cell_of(position)` | The cell that shows a position, or the first if several do. |
-| `.positions_at(cell)` | The span of positions that a cell shows. |
-| `.range_at(cell)` | The innermost range whose region has the cell. |
-| `.rects_of(positions)` | A few rectangles that cover the cells of any span, as for a selection. |
-| `.place_captions(requests, gap = 0)` | An answer for each request, as described under Captions. It fails with `BadGap` if the gap is negative, and otherwise with `BadRequest` at the first request that has an index that isn't a range's, no sizes, or a side below 1. |
-| `.curve`, or `Curve.new(width, height)` | The path alone, with `cell_at(step)`, `step_at(cell)`, `rects_of(steps)` and `cell_count()`. |
+| `cell_of(position)` | The cell that shows a position, or the first if several do |
+| `positions_at(cell)` | The span of positions that a cell shows |
+| `range_at(cell)` | The innermost range whose region has the cell, if any does |
+| `rects_of(positions)` | A few rectangles that cover the cells of any span, as for a selection |
 
-A lookup returns none for what's outside the grid or the sequence. Nothing is stored for each cell, so a lookup takes logarithmic time, and a grid can be huge. A million ranges on a 4K screen's pixels take about a second.
+The path itself is the layout's `curve`, and `Curve.new(width, height)` makes one alone. It has `cell_at(step)`, `step_at(cell)`, `rects_of(steps)` and `cell_count()`.
 
 ## Captions
 A parent's label may cover its children's. To name several levels at once, ask the layout to place captions. List your requests with the most important first, and each one's sizes, in cells, with the best first.
@@ -87,6 +109,9 @@ fn main() {
   }
 }
 ```
+
+That prints:
+
 ```text
 photos: size 0 at 0,3
 photos/raw: size 1 at 0,0
@@ -103,13 +128,17 @@ Each request in turn, unless it keeps an old place (see Redrawing), takes the fi
 | `too_large` | None of the sizes has a spot, even with no other captions. |
 | `crowded_out` | Some size has a spot, but none has a free one. |
 
+The gap is 0 unless you give one. `place_captions` fails with `BadGap` if it's negative. Otherwise it fails with `BadRequest` at the first request that has an index that isn't a range's, no sizes, or a size with a side below 1.
+
 ### Redrawing
 To keep names still when you draw a map again, give each request the rectangle that its caption had last time, as in `Request { range, sizes, old_place: caption.rect }`. A new scan may renumber your ranges, so remember the rectangles by name.
 
 When its turn comes, a request keeps its old place if that's a free spot of one of its sizes, even if an earlier size would fit or another spot is nearer to the label's center. The answer is `placed`, with the first size that matches. Otherwise the request is settled as if it had no old place, so a caption does move once its place is no longer wholly inside its region. An old place holds no room before its turn, and is never bad input.
 
-### Speed
-The time doesn't depend on the number of cells. In a crowded region, each different size has to look past the captions in its way once, however many requests list it. These times are for an optimized build, and the grid is 3840 by 2160 unless another is named.
+## Speed
+Nothing is stored for each cell, so a lookup takes logarithmic time, and a grid can be huge. Laying out a million ranges on a 4K screen's pixels takes about a second.
+
+The time to place captions doesn't depend on the number of cells either. In a crowded region, each different size has to look past the captions in its way once, however many requests list it. These times are for an optimized build, and the grid is 3840 by 2160 unless another is named.
 
 | Input | Time |
 |-|-|
@@ -130,10 +159,10 @@ These kinds of input are still slow:
 | Old places that are very long rows or columns, mixed in with short ones | 100,000 rows in one stack on the largest grid, from 1 to 2^30 long | 10 to 45 s |
 
 ## What's proved
-These hold for every grid, sequence and list of ranges.
+Stet's prover has checked that these rules hold for every grid, sequence and list of ranges. `stet prove` checks them again.
 
 **Input**
-- `Layout.new` refuses the input that the table of calls rules out, and accepts all the rest.
+- `Layout.new` refuses the input that breaks the limits above, and accepts all the rest.
 - A failure only blames a grid, a sequence or ranges that have the fault that it names.
 - `Layout.new` and every lookup come to an end, without a panic. The methods of `Rect`, `Span` and `Range` don't panic either, except that `area` and `size` require an answer that fits in an Int.
 
@@ -155,12 +184,12 @@ These hold for every grid, sequence and list of ranges.
 - Every position has a cell, and every cell shows at least one position. `cell_of` gives the first cell that shows a position.
 - A cell shows the position at its middle. If it shows several, they stop short of the middles of the cells before and after it on the path.
 - If a range has a region, all of its positions are shown in that region, and each of the region's cells shows at least one of them.
-- A small range has the cell of its middle position, or if it's empty, of the position that's named under The calls. That cell is inside the region of each ancestor that has one, though it may be in a sibling's region too.
+- A small range has the cell of its middle position, or if it's empty, of the position that's named under What you get. That cell is inside the region of each ancestor that has one, though it may be in a sibling's region too.
 - `range_at` gives the innermost region that has a cell, and none only if no region has it.
 - `Layout.rects_of` covers each cell that shows any of the positions once, and no others.
 
 **Captions**
-- `place_captions` refuses the input that the table of calls rules out, and accepts all the rest. A failure names the gap, or the first request at fault and what's wrong with it. The call comes to an end, without a panic.
+- `place_captions` refuses the input that's ruled out under Captions, and accepts all the rest. A failure names the gap, or the first request at fault and what's wrong with it. The call comes to an end, without a panic.
 - Each request gets just the answer that's described under Captions and Redrawing: the size, the spot, or the reason that it has none.
 - A caption lies wholly inside its own range's region, whatever its old place.
 - No two captions overlap, or come closer than the gap.
@@ -171,7 +200,21 @@ These hold for every grid, sequence and list of ranges.
 
 The proofs take it that memory and the stack don't run out, and that Stet's standard library, such as its sorts, does what it says. Nothing is proved about time or memory, or about the demo.
 
-### Resting your own claims on these
+## What's only tested
+- The box around a region is at most three times as long as it has to be, which is tighter than what's proved. That's tested on random stretches in grids of every size. The worst one that a search has found is 2.83 times.
+- A square whose side is a power of two gets Hilbert's own curve.
+- `Curve.rects_of` gives at most three rectangles for each binary digit of the number of cells. Its recursion is some 60 calls deep at most. The only other recursions are in the tree of placed captions, which is about as deep, and in each size's tree of free spots, which stays within 120 levels in the tests.
+- A failure is put in the right words.
+- If its input has several faults, `Layout.new` names the grid's first, then the sequence's, and then a range's.
+- Cells show even runs of positions wherever no region's edge has moved them.
+- A program that imports the package can be released. test/readme_examples.sh tries this page's examples, and test/importer_claims.sh and test/importer_round_trips.sh try programs with claims of their own.
+- Captions are placed in a few seconds on deep disks, in crowded regions and among long old places. test/speed.sh times those, and draws some of them at random.
+
+Most of what's proved is tested too, against slow versions: cell by cell on small grids, and by rectangles on grids and sequences of any size. test/large.stet runs a million ranges, the largest grid, and ranges nested 100,000 deep, and prints how long each took. test/captions.stet does the same for 100,000 captions, and redraws them after a new scan.
+
+`stet test` runs the tests, and `stet test --scripts` adds the scripts in test/.
+
+## Resting your own claims on the package
 Your own claims can rest on those that are written in the package's functions, with no need to cite them. They include the round trips and the path's steps, so a program that has these lemmas can be released:
 
 ```stet
@@ -199,14 +242,3 @@ Your release proves again what it relies on, which takes about 20 s the first ti
 A library for another language can't hand this package's types on, so copy what it needs into types of its own.
 
 `must not panic` can't be used on code that calls `Layout.new`, `rects_of` or `place_captions`, since their recursion has no proved depth. Write `claim never panics except ["deep recursion"]` there.
-
-## What's only tested
-- The box around a region is at most three times as long as it has to be, which is tighter than what's proved. That's tested on random stretches in grids of every size. The worst one that a search has found is 2.83 times.
-- A square whose side is a power of two gets Hilbert's own curve.
-- `Curve.rects_of` gives at most three rectangles for each binary digit of the number of cells. Its recursion is some 60 calls deep at most. The only other recursions are in the tree of placed captions, which is about as deep, and in each size's tree of free spots, which stays within 120 levels in the tests.
-- The wording of a failure.
-- Cells show even runs of positions wherever no region's edge has moved them.
-- A program that imports the package can be released. test/readme_examples.sh tries the examples above, and test/importer_claims.sh and test/importer_round_trips.sh try programs with claims of their own.
-- How long captions take. test/speed.sh gives a few seconds each to deep disks, crowded regions and long old places, some of them drawn at random.
-
-Most of what's proved is tested too, against slow versions: cell by cell on small grids, and by rectangles on grids and sequences of any size. test/large.stet runs a million ranges, the largest grid, and ranges nested 100,000 deep, and prints how long each took. test/captions.stet does the same for 100,000 captions, and redraws them after a new scan.
