@@ -101,7 +101,6 @@ fn try_each_size(sizes: [Extent], room: Room, edit crowd: Crowd) -> Answer {
   claim terminates
 
   for i, size in sizes {
-    invariant crowd.is_same_as(old crowd)
     invariant every tried in sizes[..i] {
       every spot: Spot {
         if room.fits(spot, tried) { crowd.blocks(spot) }

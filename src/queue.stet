@@ -84,7 +84,6 @@ internal fn Queue.add_around(edit self, corners: Corners, obstacle: Obstacle) {
 
   pieces = corners.pieces_around(corners.shared_with(Corners.blocked_by(obstacle, @size)))
   for i, piece in pieces {
-    invariant @is_for(old @bounds, old @size, old @label)
     invariant @spot_count() == (old self).spot_count() + pieces[..i].sum(done => done.count())
     invariant every spot: Spot {
       if (old self).has(spot) or (any done in pieces[..i] { done.has(spot) }) { @has(spot) }

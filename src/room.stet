@@ -105,8 +105,6 @@ internal fn Room.best_spot(self, size: Extent, edit crowd: Crowd) -> Spot? {
 
   var queue = Queue.new(@bounds, size, @label), search = Search { size, label: @label }
   while queue.pop() is some(next) and search.could_use(next) {
-    invariant crowd.is_same_as(old crowd)
-    invariant queue.is_for(@bounds, size, @label) and search.size == size and search.label == @label
     invariant if search.best is some(best) {
       best.has_its_best(size, @label) and @holds(best.spot) and not crowd.blocks(best.spot)
     }
